@@ -1,0 +1,2 @@
+# Ready for the Next Story
+Replaces the progress rules of an older Python reading tutor, legacy/tutor.py. See SPEC.md.

@@ -1,0 +1,1 @@
+# files: legacy/tutor.py
