@@ -1,7 +1,8 @@
-"""The older reading tutor."""
+"""The older reading tutor. It breaks words into listed sounds, and keeps streaks and review dates."""
 
 import re
 import unicodedata
+from datetime import timedelta
 
 # Each listed sound, in teaching order, with the ways to spell it.
 SOUNDS = {
@@ -23,6 +24,11 @@ TRICKY_WORDS = {
 }
 
 LONG_VOWELS = {"a": "ai", "e": "ee", "i": "igh", "o": "oa", "u": "oo"}
+
+MASTERY_STREAK = 5
+
+# The days until a sound's review, by its streak. Longer streaks use the last one.
+REVIEW_DAYS = [1, 1, 1, 1, 1, 2, 2, 4, 4, 4, 7]
 
 _SOUND_OF = {spelling: sound for sound, spellings in SOUNDS.items() for spelling in spellings.split()}
 _LONGEST_SPELLING = re.compile("|".join(sorted(_SOUND_OF, key=len, reverse=True)))
@@ -58,3 +64,37 @@ def break_word(word):
 
 def _spell_out(letters):
     return [_SOUND_OF[spelling] for spelling in _LONGEST_SPELLING.findall(letters)]
+
+
+class Progress:
+    """One child's streaks, review dates and unlocked stories."""
+
+    def __init__(self, story_sounds, allowance):
+        self.story_sounds = [set(sounds) for sounds in story_sounds]
+        self.allowance = allowance
+        self.streaks = {}
+        self.review_dates = {}
+        self._unlocked = set()
+
+    def record(self, word, is_right, today):
+        """Adds to the streak of every sound in the word, or ends them all after a mistake."""
+        for sound in dict.fromkeys(break_word(word)):
+            streak = self.streaks.get(sound, 0) + 1 if is_right else 0
+            self.streaks[sound] = streak
+            self.review_dates[sound] = today + timedelta(REVIEW_DAYS[min(streak, len(REVIEW_DAYS) - 1)])
+
+    def mastered_sounds(self):
+        return [sound for sound, streak in self.streaks.items() if streak >= MASTERY_STREAK]
+
+    def due_sounds(self, today):
+        """Returns the sounds to review, longest overdue first."""
+        due = [sound for sound, date in self.review_dates.items() if date <= today]
+        return sorted(due, key=self.review_dates.get)
+
+    def open_stories(self):
+        """Unlocks the stories that have been earned, and returns the positions of all unlocked ones."""
+        mastered = set(self.mastered_sounds())
+        for position, sounds in enumerate(self.story_sounds):
+            if len(sounds - mastered) <= self.allowance:
+                self._unlocked.add(position)
+        return sorted(self._unlocked)

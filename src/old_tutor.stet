@@ -3,6 +3,9 @@
 // The name of one of the tutor's listed sounds, such as "sh".
 pub type Sound = Text
 
+// A day of the course, counted from 1. The limit keeps every date inside Python's calendar.
+pub type Day = Int where 0 <= it <= 2_000_000
+
 // The text is in lower case, and the sounds are in the order that they're read.
 pub data Word { text: Text, sounds: List<Sound> } where sounds.size > 0
 
@@ -12,6 +15,23 @@ pub Unreadable is Shown {
   fn text(self) -> LogLine { "{@word} can't be broken into the listed sounds" }
 }
 
+// One child's tutor.Progress.
+pub foreign type Streaks
+
+pub data SoundRecord { sound: Sound, streak: Size, review_day: Size }
+
+// All that the old tutor knows about a child. A story is identified by its position in the course.
+pub data Record { sounds: List<SoundRecord>, open_stories: List<Int> }
+
 pub port OldTutor {
   break_into_words(text: Str) readonly -> List<Word> fails Unreadable
+
+  Streaks.start(story_sounds: [List<Sound>], allowance: Size) -> Streaks
+  Streaks.record(edit self, word: Str, is_right: Bool, day: Day)
+  Streaks.mastered_sounds(self) readonly -> List<Sound>
+  Streaks.due_sounds(self, day: Day) readonly -> List<Sound>
+
+  // These two first unlock any story that has been earned.
+  Streaks.open_stories(edit self) -> List<Int>
+  Streaks.export(edit self) -> Record
 }

@@ -32,3 +32,37 @@ test "any run of letters is one word" (first: Letter, rest: List<Letter>) {
   for letter in rest { text.push(letter) }
   expect OldTutor.break_into_words(text).map(word => word.text) == [text]
 }
+
+fn after_repeating(word: Str, times: Size) -> Streaks {
+  var streaks = Streaks.start([["s", "a", "t", "p"], ["sh", "i", "p"]], 1)
+  for _ in 0..times { streaks.record(word, true, 1) }
+  streaks
+}
+
+test "five in a row masters a sound, even with one word in one sitting" {
+  var four = after_repeating("sat", 4), five = after_repeating("sat", 5)
+  expect four.mastered_sounds() == [] and four.open_stories() == []
+  expect five.mastered_sounds() == ["s", "a", "t"] and five.open_stories() == [0]
+}
+
+test "a mistake ends the streak of every sound in the word, but locks no story" {
+  var streaks = after_repeating("sat", 5)
+  expect streaks.open_stories() == [0]
+  streaks.record("at", false, 1)
+  expect streaks.mastered_sounds() == ["s"] and streaks.open_stories() == [0]
+  expect streaks.due_sounds(1) == [] and streaks.due_sounds(2) == ["a", "t"]
+  expect streaks.due_sounds(3) == ["a", "t", "s"]
+}
+
+test "an export has the review dates, and a story that was earned a moment ago" {
+  var streaks = after_repeating("sat", 20)
+  record = streaks.export()
+  expect record.sounds[0] == SoundRecord { sound: "s", streak: 20, review_day: 8 }
+  expect record.open_stories == [0]
+}
+
+test "the last day has a review date" {
+  var streaks = after_repeating("a", 20)
+  streaks.record("a", true, 2_000_000)
+  expect streaks.export().sounds[0].review_day == 2_000_007
+}

@@ -1,0 +1,76 @@
+// The stories in teaching order, broken into words and sounds by the old tutor.
+import ./old_tutor { OldTutor, Sound, Word }
+
+const built_in_bytes: [u8] = embed "stories.txt"
+
+pub type Story {
+  pub readonly title: Text,
+  pub readonly words: List<Word>,
+  pub readonly sounds: Set<Sound>,
+}
+  // These are exactly the sounds of its words, so none can be overlooked when it's offered.
+  claim every sound: Sound {
+    @sounds.has(sound) == @words.any(word => word.sounds.has(sound))
+  }
+
+pub fn Story.new(title: Str) -> Story { Story { title, words: [], sounds: Set() } }
+
+pub fn Story.add(edit self, word: Word) {
+  @sounds.extend(word.sounds)
+  @words.push(word)
+}
+
+pub data Course {
+  stories: List<Story>,
+  words_with: Map<Sound, List<Word>>,  // each sound's different words, in order of appearance
+}
+
+pub type Problem = no_stories | no_title(line_number: Int) | no_words(title: Text)
+
+pub Problem is Shown {
+  fn text(self) -> LogLine {
+    match self {
+      :no_stories => "there are no stories"
+      :no_title(line_number) => "line {line_number}: a story has to start with # and its title"
+      :no_words(title) => "the story {title} has no words"
+    }
+  }
+}
+
+pub fn built_in() -> Course {
+  parse(built_in_bytes.utf8() else panic("stories.txt is UTF-8"))
+}
+
+// Each story is a line such as "# Pat Sat", followed by its text.
+pub fn parse(text: Str) -> Course {
+  var stories = List<Story>()
+  for index, line in text.trim_prefix("\u{feff}").lines() {
+    if line.is_blank() { continue }
+    if line.trim().strip_prefix("#") is some(title) {
+      if title.is_blank() { fail Problem.no_title(index + 1) }
+      stories.push(Story.new(title.trim()))
+    } else {
+      edit story = stories.last() else fail Problem.no_title(index + 1)
+      for word in OldTutor.break_into_words(line) { story.add(word) }
+    }
+  }
+
+  if stories.is_empty() { fail Problem.no_stories }
+  for story in stories {
+    if story.words.is_empty() { fail Problem.no_words(story.title) }
+  }
+
+  Course { words_with: words_by_sound(stories), stories }
+}
+
+fn words_by_sound(stories: [Story]) -> Map<Sound, List<Word>> {
+  var words_with = Map<Sound, List<Word>>(), seen = Set<Text>()
+  for story in stories {
+    for word in story.words {
+      if not seen.add(word.text) { continue }
+      for sound in Set.of(word.sounds) { words_with.get_or_insert(sound, []).push(word) }
+    }
+  }
+
+  words_with
+}

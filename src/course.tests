@@ -1,0 +1,25 @@
+test "stories have their words and sounds, and each sound has its words" {
+  course = parse("\u{feff}# One\r\nDad sat.\r\nDad!\n\n# Two\nShe did.")
+  expect course.stories.map(story => story.title) == ["One", "Two"]
+  expect course.stories[0].words.map(word => word.text) == ["dad", "sat", "dad"]
+  expect course.stories[1].sounds.keys() == ["sh", "ee", "d", "i"]
+  expect course.words_with["d"].map(word => word.text) == ["dad", "did"]
+}
+
+test "a damaged course is refused" {
+  expect parse("\n") fails Problem.no_stories
+  expect parse("\nPat sat.") fails Problem.no_title(2)
+  expect parse("#\nPat sat.") fails Problem.no_title(1)
+  expect parse("# One\n...\n# Two\nPat sat.") fails Problem.no_words("One")
+  expect parse("# One\n3 cats") fails old_tutor.Unreadable { word: "3" }
+}
+
+test "the built-in course teaches all 39 sounds, a few in each story" {
+  var taught = Set<Sound>()
+  for story in built_in().stories {
+    expect 2 <= story.sounds.difference(taught).size <= 7
+    taught.add_all(story.sounds)
+  }
+
+  expect taught.size == 39
+}
