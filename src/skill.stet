@@ -1,0 +1,79 @@
+// The new mastery and review rules, for one sound.
+import ./old_tutor { Day }
+
+// The estimated chance that the child reads the sound correctly, in thousandths.
+pub type Confidence = Int where 0 <= it <= 1000
+
+// Mastery takes more confidence to gain than to keep, so one slip doesn't undo it.
+const confidence_to_master = 850
+const confidence_to_keep = 700
+const longest_gap = 16
+
+// The words that the sound has been read correctly in.
+pub type Words = no_word | one_word(Text) | several
+
+pub type Skill {
+  pub readonly confidence: Confidence = 400,
+  pub readonly is_mastered: Bool = false,
+  pub readonly words: Words = :no_word,
+  pub readonly sittings: Size = 0,  // how many had a correct reading
+  last_right_day: Day = 0,
+  pub readonly review_day: Size = 0,
+  scheduled_on: Day = 0,
+  gap: Size = 1,
+}
+  // Mastery never rests on a single sitting.
+  claim if @is_mastered { @sittings >= 2 }
+  claim if @words is :no_word { @sittings <= 1 }
+
+pub fn Skill.new() -> Skill { Skill {} }
+
+fn raised(confidence: Confidence) -> Confidence { confidence + (1000 - confidence) / 4 }
+
+// One word can be enough in the end, since a course may have only one with this sound in it.
+fn Skill.has_earned_mastery(self) -> Bool {
+  sittings_needed = if @words is :several { 2 } else { 4 }
+  @confidence >= confidence_to_master and @sittings >= sittings_needed
+}
+
+fn Skill.schedule(edit self, day: Day, gap: Size) {
+  @scheduled_on = day
+  @gap = gap
+  @review_day = day + gap
+}
+
+pub fn Skill.read_right(edit self, word: Str, day: Day) {
+  @confidence = raised(@confidence)
+  match @words {
+    :no_word => @words = :one_word(word)
+    :one_word(first) => if first != word { @words = :several }
+    :several => {}
+  }
+
+  if day > @last_right_day {
+    @sittings += 1
+    @last_right_day = day
+  }
+
+  if @has_earned_mastery() { @is_mastered = true }
+
+  // This happens once a day, so it can't put off the review that today's mistake called for.
+  if day > @scheduled_on {
+    @schedule(day, if @is_mastered { min(@gap * 2, longest_gap) } else { 1 })
+  }
+}
+
+// The sound's weight as a suspect. It's never 0, because any sound can slip.
+pub fn doubt(confidence: Confidence) -> Int { 1010 - confidence }
+
+// Lowers the confidence by this sound's share of all the doubt in a misread word.
+pub fn Skill.suspect(edit self, word_doubt: Int) {
+  require word_doubt >= doubt(@confidence)
+
+  @confidence -= @confidence * doubt(@confidence) / word_doubt / 4
+}
+
+pub fn Skill.blame(edit self, day: Day) {
+  if @confidence < confidence_to_keep { @is_mastered = false }
+  @schedule(day, 1)
+}

@@ -1,0 +1,41 @@
+fn after(readings: [(Str, Day)]) -> Skill {
+  var skill = Skill.new()
+  for (word, day) in readings { skill.read_right(word, day) }
+  skill
+}
+
+fn mastered() -> Skill {
+  after([("sat", 1), ("sip", 1), ("sun", 1), ("sat", 2), ("sip", 2)])
+}
+
+test "mastery takes five right readings, over two words and two sittings" {
+  expect mastered().is_mastered
+  expect not after([("sat", 1), ("sip", 1), ("sat", 2), ("sip", 2)]).is_mastered
+  expect not after([("sat", 1), ("sip", 1), ("sun", 1), ("sad", 1), ("sit", 1)]).is_mastered
+}
+
+test "a sound with only one word can be mastered over several sittings" {
+  expect after([("zip", 1), ("zip", 2), ("zip", 3), ("zip", 4), ("zip", 5)]).is_mastered
+}
+
+test "reviews are daily until mastery, and then spread out" {
+  expect after([("sat", 1), ("sat", 2)]).review_day == 3
+  var skill = mastered()
+  for (day, next) in [(3, 5), (5, 9), (9, 17), (17, 33), (33, 49)] {
+    skill.read_right("sat", day)
+    expect skill.review_day == next
+  }
+}
+
+test "one slip brings the review to tomorrow, and a second costs mastery" {
+  var skill = mastered()
+  for day in 3..10 { skill.read_right("sat", day) }
+  skill.suspect(doubt(skill.confidence))
+  skill.blame(10)
+  skill.read_right("sip", 10)
+  expect skill.is_mastered and skill.review_day == 11
+
+  skill.suspect(doubt(skill.confidence))
+  skill.blame(11)
+  expect not skill.is_mastered
+}
