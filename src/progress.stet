@@ -1,0 +1,149 @@
+// One child's progress under the new rules. All of a day's reading is one sitting.
+import ./old_tutor { Day, Sound, Word }
+import ./skill { Confidence, Skill, doubt }
+
+pub type Progress {
+  skills: Map<Sound, Skill> = Map(),
+  pub readonly today: Day = 0,
+  words_today: Set<Text> = Set(),
+}
+
+pub fn Progress.new() -> Progress {
+  claim every sound: Sound { not result.has_read(sound) }
+
+  Progress {}
+}
+
+pub fn Progress.is_mastered(self, sound: Str) -> Bool {
+  @skills.get(sound) is some(known) and known.is_mastered
+}
+
+// Whether the child has read any word with this sound correctly under the new rules.
+pub spec fn Progress.has_read(self, sound: Str) -> Bool {
+  @skills.get(sound) is some(known) and known.words is not :no_word
+}
+
+fn Progress.confidence(self, sound: Str) -> Confidence {
+  @skills.get(sound)?.confidence else Skill.new().confidence
+}
+
+// The longest overdue come first.
+pub fn Progress.due_sounds(self, day: Day) -> List<Sound> {
+  due = @skills.keys().filter(sound => @skills[sound].review_day <= day)
+  due.sorted_by(sound => @skills[sound].review_day)
+}
+
+// The sound that most probably caused a mistake in this word.
+pub fn Progress.likely_cause(self, word: Word) -> Sound {
+  claim word.sounds.has(result)
+  claim every sound in word.sounds { @confidence(result) <= @confidence(sound) }
+
+  word.sounds.min_by(sound => @confidence(sound)) else panic("a word has a sound")
+}
+
+fn Progress.is_repeat(self, word: Word, day: Day) -> Bool {
+  day == @today and @words_today.has(word.text)
+}
+
+// Only the first try at a word in a sitting counts, since after that the child has just heard it.
+pub fn Progress.record(edit self, word: Word, is_right: Bool, day: Day) {
+  require day >= @today
+
+  claim @today == day and @words_today.has(word.text)
+  claim if day == old @today {
+    every earlier in old @words_today { @words_today.has(earlier) }
+  }
+
+  claim if day == old @today and (old @words_today).has(word.text) { identical(self, old self) }
+
+  // Mastery is gained only by reading the sound correctly, and never the first time.
+  claim every sound: Sound {
+    if @is_mastered(sound) and not (old self).is_mastered(sound) {
+      is_right and word.sounds.has(sound) and (old self).has_read(sound)
+    }
+  }
+
+  // It's lost only by the likely cause of a mistake.
+  claim every sound: Sound {
+    if (old self).is_mastered(sound) and not @is_mastered(sound) {
+      not is_right and sound == (old self).likely_cause(word)
+    }
+  }
+
+  if @is_repeat(word, day) { return }
+  if is_right { @credit(word, day) } else { @share_blame(word, day) }
+  if day > @today { @words_today.clear() }
+  @today = day
+  @words_today.add(word.text)
+}
+
+fn Progress.credit(edit self, word: Word, day: Day) {
+  claim every sound: Sound {
+    if (old self).is_mastered(sound) { @is_mastered(sound) }
+  }
+
+  claim every sound: Sound {
+    if @is_mastered(sound) and not (old self).is_mastered(sound) {
+      word.sounds.has(sound) and (old self).has_read(sound)
+    }
+  }
+
+  sounds = Set.of(word.sounds)
+  for credited in sounds {
+    invariant every sound: Sound {
+      if _rest.has(sound) or not word.sounds.has(sound) {
+        @skills.get(sound) == (old @skills).get(sound)
+      } else if @is_mastered(sound) {
+        (old self).has_read(sound)
+      } else {
+        not (old self).is_mastered(sound)
+      }
+    }
+
+    @skills.get_or_insert(credited, Skill.new()).read_right(word.text, day)
+  }
+}
+
+// Every suspect loses some confidence. So if the guess is wrong, the real cause keeps sinking while
+// other words clear the rest, and it's found in the end.
+fn Progress.share_blame(edit self, word: Word, day: Day) {
+  claim every sound: Sound {
+    if @is_mastered(sound) != (old self).is_mastered(sound) {
+      not @is_mastered(sound) and sound == (old self).likely_cause(word)
+    }
+  }
+
+  cause = @likely_cause(word)
+  suspects = Set.of(word.sounds).into_list()
+  word_doubt = suspects.sum(sound => doubt(@confidence(sound)))
+  for sound in suspects {
+    @skills.get_or_insert(sound, Skill.new()).suspect(word_doubt)
+  }
+
+  @skills.get_or_insert(cause, Skill.new()).blame(day)
+}
+
+// States rule 3 of NOTES.md for the prover: however often a word is tried in one sitting, a sound
+// that has no other reading behind it isn't mastered afterward.
+pub fn repeating_is_not_enough(
+  take progress: Progress,
+  word: Word,
+  tries: [Bool],
+  day: Day,
+  sound: Sound,
+) -> Bool {
+  require day >= progress.today
+
+  claim if not (old progress).has_read(sound) { result }
+
+  for is_right in tries {
+    invariant if not (old progress).has_read(sound) {
+      not progress.is_mastered(sound)
+        and (not progress.has_read(sound) or progress.is_repeat(word, day))
+    }
+
+    progress.record(word, is_right, day)
+  }
+
+  not progress.is_mastered(sound)
+}

@@ -1,0 +1,56 @@
+import ./old_tutor { OldTutor }
+
+fn word_of(text: Str) -> Word { OldTutor.break_into_words(text)[0] }
+
+fn Progress.read_all(edit self, text: Str, day: Day) {
+  for word in OldTutor.break_into_words(text) { @record(word, true, day) }
+}
+
+// Has read the text on each of days 1 to 5.
+fn fluent_in(text: Str) -> Progress {
+  var progress = Progress.new()
+  for day in 1..=5 { progress.read_all(text, day) }
+  progress
+}
+
+test "repeating a word adds nothing to the first try, even with other words between" {
+  var once = Progress.new(), often = Progress.new()
+  once.read_all("sat pin", 1)
+  often.read_all("sat pin Sat! SAT ".repeat(100), 1)
+  expect often == once and not often.is_mastered("s")
+}
+
+test "echoing a word after a mistake doesn't undo the mistake" {
+  var progress = Progress.new()
+  progress.record(word_of("a"), false, 1)
+  progress.read_all("a a a a", 1)
+  expect progress.confidence("a") == 300
+  progress.read_all("a", 2)
+  expect progress.confidence("a") == 475
+}
+
+test "a sound that's in a word twice counts once" {
+  var progress = Progress.new()
+  progress.record(word_of("dad"), each(true, false), 1)
+  expect progress.confidence("d") == progress.confidence("a")
+}
+
+test "the unfamiliar sound is blamed, and only it comes up for review" {
+  var progress = fluent_in("sip tip pit")
+  expect progress.likely_cause(word_of("ship")) == "sh"
+  progress.record(word_of("ship"), false, 6)
+  expect progress.is_mastered("i") and progress.is_mastered("p")
+  expect progress.due_sounds(6) == [] and progress.due_sounds(7) == ["s", "sh"]
+}
+
+test "a forgotten sound is found from what the misread words share" {
+  var progress = fluent_in("sat sit tap tip pat pit nap nip")
+  for word in OldTutor.break_into_words("sat sit tap tip pat pit nap nip pin pan tin tan") {
+    progress.record(word, not word.sounds.has("i"), 6)
+  }
+
+  expect progress.likely_cause(word_of("spin")) == "i"
+  expect ["s", "a", "t", "p", "i", "n"].filter(sound => not progress.is_mastered(sound)) == ["i"]
+}
+
+test "a tie goes to the first sound" { expect Progress.new().likely_cause(word_of("chat")) == "ch" }
