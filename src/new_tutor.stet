@@ -1,6 +1,6 @@
 // Decides which stories are open to a child under the new rules.
 import ./course { Story }
-import ./old_tutor { Day, Word }
+import ./old_tutor { Day, Record, Sound, Word }
 import ./progress { Progress }
 
 pub type NewTutor {
@@ -16,6 +16,22 @@ pub fn NewTutor.new() -> NewTutor {
   claim result.open_stories.is_empty()
 
   NewTutor { progress: Progress.new(), open_stories: Set() }
+}
+
+// The handover, after the sitting on `day`.
+pub fn NewTutor.take_over(record: Record, day: Day) -> NewTutor {
+  // The same stories are open, whatever the new rules make of their sounds.
+  claim every position: Int {
+    result.open_stories.has(position) == record.open_stories.has(position)
+  }
+
+  // No streak is taken for mastery.
+  claim every sound: Sound { not result.progress.is_mastered(sound) }
+
+  NewTutor {
+    progress: Progress.carried_over(record, day),
+    open_stories: Set.of(record.open_stories),
+  }
 }
 
 pub fn NewTutor.record(edit self, word: Word, is_right: Bool, day: Day) {

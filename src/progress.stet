@@ -1,5 +1,5 @@
 // One child's progress under the new rules. All of a day's reading is one sitting.
-import ./old_tutor { Day, Sound, Word }
+import ./old_tutor { Day, Record, Sound, Word }
 import ./skill { Confidence, Skill, doubt }
 
 pub type Progress {
@@ -12,6 +12,19 @@ pub fn Progress.new() -> Progress {
   claim every sound: Sound { not result.has_read(sound) }
 
   Progress {}
+}
+
+pub fn Progress.carried_over(record: Record, day: Day) -> Progress {
+  claim every sound: Sound { not result.has_read(sound) and not result.is_mastered(sound) }
+
+  var skills = Map<Sound, Skill>()
+  for entry in record.sounds {
+    invariant every _, known in skills { known.words is :no_word }
+
+    skills[entry.sound] = Skill.carried_over(entry, day)
+  }
+
+  Progress { skills, today: day }
 }
 
 pub fn Progress.is_mastered(self, sound: Str) -> Bool {

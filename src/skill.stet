@@ -1,5 +1,5 @@
 // The new mastery and review rules, for one sound.
-import ./old_tutor { Day }
+import ./old_tutor { Day, SoundRecord }
 
 // The estimated chance that the child reads the sound correctly, in thousandths.
 pub type Confidence = Int where 0 <= it <= 1000
@@ -8,6 +8,7 @@ pub type Confidence = Int where 0 <= it <= 1000
 const confidence_to_master = 850
 const confidence_to_keep = 700
 const longest_gap = 16
+const longest_carried_streak = 3
 
 // The words that the sound has been read correctly in.
 pub type Words = no_word | one_word(Text) | several
@@ -29,6 +30,21 @@ pub type Skill {
 pub fn Skill.new() -> Skill { Skill {} }
 
 fn raised(confidence: Confidence) -> Confidence { confidence + (1000 - confidence) / 4 }
+
+// The streak may be one word repeated in one sitting, so it counts as one sitting, with no words.
+pub fn Skill.carried_over(record: SoundRecord, day: Day) -> Skill {
+  claim result.words is :no_word and result.review_day == record.review_day
+
+  var confidence = Skill.new().confidence
+  for _ in 0..min(record.streak, longest_carried_streak) { confidence = raised(confidence) }
+  Skill {
+    confidence,
+    sittings: min(record.streak, 1),
+    last_right_day: day,
+    review_day: record.review_day,
+    scheduled_on: day,
+  }
+}
 
 // One word can be enough in the end, since a course may have only one with this sound in it.
 fn Skill.has_earned_mastery(self) -> Bool {
