@@ -1,0 +1,41 @@
+// Plans a sitting's practice. Both tutors use this plan, so any difference in practice comes from
+// what they call mastered and due.
+import ./course { Course }
+import ./old_tutor { Day, Sound, Word }
+
+const reviews_per_sitting = 4
+const new_sounds_per_sitting = 2
+const words_per_drill = 3
+
+// What a tutor says about a child at the start of a sitting.
+pub data Advice { mastered: Set<Sound>, due: List<Sound> }
+
+pub data Drill { sound: Sound, words: List<Word> }
+
+// Reviews what's due, and then works toward the first locked story, if there is one.
+pub fn plan(course: Course, advice: Advice, first_locked: Int?, day: Day) -> List<Drill> {
+  var sounds = copy advice.due.first_items(reviews_per_sitting)
+  if first_locked is some(position) {
+    needed = course.stories[position].sounds.keys()
+      .filter(sound => not advice.mastered.has(sound) and not sounds.has(sound))
+    sounds.extend(needed.first_items(new_sounds_per_sitting))
+  }
+
+  sounds.map(sound => Drill {
+    sound,
+    words: easiest(course.words_with[sound], advice.mastered, day),
+  })
+}
+
+// Finds the words with the fewest unmastered sounds, and all that tie with them. These take turns
+// from day to day.
+fn easiest(words: [Word], mastered: Set<Sound>, day: Day) -> List<Word> {
+  count = min(words_per_drill, words.size)
+  cutoff = words.map(word => difficulty(word, mastered)).sorted()[count - 1]
+  easy = words.filter(word => difficulty(word, mastered) <= cutoff)
+  List.filled_by(count, turn => easy[(day * count + turn) % easy.size])
+}
+
+fn difficulty(word: Word, mastered: Set<Sound>) -> Int {
+  word.sounds.count(sound => not mastered.has(sound))
+}
