@@ -20,11 +20,6 @@ pub fn Story.add(edit self, word: Word) {
   @words.push(word)
 }
 
-pub data Course {
-  stories: List<Story>,
-  words_with: Map<Sound, List<Word>>,  // each sound's different words, in order of appearance
-}
-
 pub type Problem = no_stories | no_title(line_number: Int) | no_words(title: Text)
 
 pub Problem is Shown {
@@ -37,12 +32,12 @@ pub Problem is Shown {
   }
 }
 
-pub fn built_in() -> Course {
+pub fn built_in() -> List<Story> {
   parse(built_in_bytes.utf8() else panic("stories.txt is UTF-8"))
 }
 
 // Each story is a line such as "# Pat Sat", followed by its text.
-pub fn parse(text: Str) -> Course {
+pub fn parse(text: Str) -> List<Story> {
   var stories = List<Story>()
   for index, line in text.trim_prefix("\u{feff}").lines() {
     if line.is_blank() { continue }
@@ -60,17 +55,5 @@ pub fn parse(text: Str) -> Course {
     if story.words.is_empty() { fail Problem.no_words(story.title) }
   }
 
-  Course { words_with: words_by_sound(stories), stories }
-}
-
-fn words_by_sound(stories: [Story]) -> Map<Sound, List<Word>> {
-  var words_with = Map<Sound, List<Word>>(), seen = Set<Text>()
-  for story in stories {
-    for word in story.words {
-      if not seen.add(word.text) { continue }
-      for sound in Set.of(word.sounds) { words_with.get_or_insert(sound, []).push(word) }
-    }
-  }
-
-  words_with
+  stories
 }

@@ -1,9 +1,8 @@
-test "stories have their words and sounds, and each sound has its words" {
-  course = parse("\u{feff}# One\r\nDad sat.\r\nDad!\n\n# Two\nShe did.")
-  expect course.stories.map(story => story.title) == ["One", "Two"]
-  expect course.stories[0].words.map(word => word.text) == ["dad", "sat", "dad"]
-  expect course.stories[1].sounds.keys() == ["sh", "ee", "d", "i"]
-  expect course.words_with["d"].map(word => word.text) == ["dad", "did"]
+test "stories have their words and sounds" {
+  stories = parse("\u{feff}# One\r\nDad sat.\r\nDad!\n\n# Two\nShe did.")
+  expect stories.map(story => story.title) == ["One", "Two"]
+  expect stories[0].words.map(word => word.text) == ["dad", "sat", "dad"]
+  expect stories[1].sounds.keys() == ["sh", "ee", "d", "i"]
 }
 
 test "a damaged course is refused" {
@@ -16,7 +15,7 @@ test "a damaged course is refused" {
 
 test "the built-in course teaches all 39 sounds, a few in each story" {
   var taught = Set<Sound>()
-  for story in built_in().stories {
+  for story in built_in() {
     expect 2 <= story.sounds.difference(taught).size <= 7
     taught.add_all(story.sounds)
   }

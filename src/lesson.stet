@@ -1,6 +1,6 @@
 // Plans a sitting's practice. Both tutors use this plan, so any difference in practice comes from
 // what they call mastered and due.
-import ./course { Course }
+import ./course { Story }
 import ./old_tutor { Day, Sound, Word }
 
 const reviews_per_sitting = 4
@@ -12,19 +12,29 @@ pub data Advice { mastered: Set<Sound>, due: List<Sound> }
 
 pub data Drill { sound: Sound, words: List<Word> }
 
-// Reviews what's due, and then works toward the first locked story, if there is one.
-pub fn plan(course: Course, advice: Advice, first_locked: Int?, day: Day) -> List<Drill> {
+// The words of the stories that a child has reached. Words from later stories would bring in
+// untaught sounds, whose reviews would crowd out the ones that the child needs now.
+pub type WordBank { words_with: Map<Sound, List<Word>> = Map(), seen: Set<Text> = Set() }
+
+pub fn WordBank.new() -> WordBank { WordBank {} }
+
+pub fn WordBank.add(edit self, story: Story) {
+  for word in story.words {
+    if not @seen.add(word.text) { continue }
+    for sound in Set.of(word.sounds) { @words_with.get_or_insert(sound, []).push(word) }
+  }
+}
+
+// Reviews what's due, and then works toward the next story, which has to be in the bank.
+pub fn plan(bank: WordBank, advice: Advice, next_story: read Story?, day: Day) -> List<Drill> {
   var sounds = copy advice.due.first_items(reviews_per_sitting)
-  if first_locked is some(position) {
-    needed = course.stories[position].sounds.keys()
-      .filter(sound => not advice.mastered.has(sound) and not sounds.has(sound))
+  if next_story is some(story) {
+    needed =
+      story.sounds.keys().filter(sound => not advice.mastered.has(sound) and not sounds.has(sound))
     sounds.extend(needed.first_items(new_sounds_per_sitting))
   }
 
-  sounds.map(sound => Drill {
-    sound,
-    words: easiest(course.words_with[sound], advice.mastered, day),
-  })
+  sounds.map(sound => Drill { sound, words: easiest(bank.words_with[sound], advice.mastered, day) })
 }
 
 // Finds the words with the fewest unmastered sounds, and all that tie with them. These take turns

@@ -1,18 +1,30 @@
-fn sample() -> Course {
+fn sample() -> List<Story> {
   course.parse("# One\nsplat at sat pat tap\n# Two\nsat in mud")
+}
+
+fn bank_of(stories: [Story]) -> WordBank {
+  var bank = WordBank.new()
+  for story in stories { bank.add(story) }
+  bank
+}
+
+test "the bank lists a word once for each of its sounds" {
+  bank = bank_of(course.parse("# One\nDad sat. Dad!\n# Two\nShe did."))
+  expect bank.words_with["d"].map(word => word.text) == ["dad", "did"]
 }
 
 fn sounds_in(text: Str) -> List<Sound> { text.words().map(sound => "{sound}") }
 
 test "four reviews come first, and then two sounds for the next story" {
   advice = Advice { mastered: Set.of(sounds_in("s")), due: sounds_in("p a t i l") }
-  expect plan(sample(), advice, 1, 1).map(drill => drill.sound) == sounds_in("p a t i n m")
-  expect plan(sample(), advice, none, 1).map(drill => drill.sound) == sounds_in("p a t i")
+  expect plan(bank_of(sample()), advice, sample().last(), 1).map(drill => drill.sound)
+    == sounds_in("p a t i n m")
+  expect plan(bank_of(sample()), advice, none, 1).map(drill => drill.sound) == sounds_in("p a t i")
 }
 
 fn words_for(sound: Str, day: Day) -> List<Text> {
   advice = Advice { mastered: Set.of(sounds_in("s t p")), due: [sound] }
-  plan(sample(), advice, none, day)[0].words.map(word => word.text)
+  plan(bank_of(sample()), advice, none, day)[0].words.map(word => word.text)
 }
 
 test "the easiest words take turns, and a sound's only word is given once" {

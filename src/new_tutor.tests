@@ -1,7 +1,7 @@
 import ./old_tutor { OldTutor, Streaks }
 
 fn stories() -> List<Story> {
-  course.parse("# One\nPat sat.\n# Two\nPat sat in a tin.\n# Three\nSam is in it.").stories
+  course.parse("# One\nPat sat.\n# Two\nPat sat in a tin.\n# Three\nSam is in it.")
 }
 
 fn NewTutor.read_all(edit self, text: Str, is_right: Bool, day: Day) {

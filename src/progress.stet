@@ -31,6 +31,10 @@ pub fn Progress.is_mastered(self, sound: Str) -> Bool {
   @skills.get(sound) is some(known) and known.is_mastered
 }
 
+pub fn Progress.mastered_sounds(self) -> List<Sound> {
+  @skills.keys().filter(sound => @is_mastered(sound))
+}
+
 // Whether the child has read any word with this sound correctly under the new rules.
 pub spec fn Progress.has_read(self, sound: Str) -> Bool {
   @skills.get(sound) is some(known) and known.words is not :no_word
