@@ -1,17 +1,39 @@
 import cli
 import io
-import ./old_tutor { OldTutor }
+import ./course { Story }
+import ./old_tutor { Day, OldTutor }
+import ./report
+import ./trial { Plan }
 
 // Tries a reading tutor's old and new progress rules on invented learners.
 type Command =
+  | compare(Options)      // compare every learner's stories and practice
   | sounds(words: Words)  // break words into the listed sounds
 
 type Words = List<Text> where it.size > 0
 
+data Options {
+  stories: cli.File?,  // use these stories in place of the built-in ones
+  days: Day = 60,      // the length of the course
+  switch_after: Day?,  // the last day under the old rules (default: halfway)
+  allow: Size = 2,     // how many unmastered sounds a new story may have
+  seed: Int = 1,       // changes the learners' luck
+} where (switch_after else 0) <= days, "--switch-after is past the last day"
+
 Command is cli.Cli
+Options is cli.Cli { switch_after as "--switch-after DAY" }
+
+fn Options.plan(self) -> Plan {
+  Plan { days: @days, switch_day: @switch_after else (@days / 2), allowance: @allow, seed: @seed }
+}
+
+fn Options.read_stories(self) -> List<Story> {
+  if @stories is some(file) { course.parse(io.read_text(file.path())) } else { course.built_in() }
+}
 
 fn output_of(command: Command) -> Text {
   match command {
+    :compare(options) => report.comparison(options.read_stories(), options.plan())
     :sounds(words) => OldTutor.break_into_words(words.join(" "))
       .map(word => "{word.text}: {word.sounds.join(" ")}\n")
       .join("")

@@ -31,6 +31,8 @@ pub data Sitting {
 pub data Opening { day: Day, is_too_early: Bool }
 pub data Handover { open_before: Set<Int>, open_after: Set<Int> }
 
+pub fn Handover.kept(self) -> Int { @open_before.intersection(@open_after).size }
+
 pub data Diary {
   sittings: List<Sitting> = [],
   openings: Map<Int, Opening> = Map(),  // by the story's position
