@@ -1,14 +1,17 @@
 import cli
 import io
 import ./course { Story }
+import ./learner { Profile }
+import ./learner_report
 import ./old_tutor { Day, OldTutor }
 import ./report
 import ./trial { Plan }
 
 // Tries a reading tutor's old and new progress rules on invented learners.
 type Command =
-  | compare(Options)      // compare every learner's stories and practice
-  | sounds(words: Words)  // break words into the listed sounds
+  | compare(Options)                 // compare every learner's stories and practice
+  | learner(name: Profile, Options)  // follow one learner, story by story and day by day
+  | sounds(words: Words)             // break words into the listed sounds
 
 type Words = List<Text> where it.size > 0
 
@@ -34,6 +37,8 @@ fn Options.read_stories(self) -> List<Story> {
 fn output_of(command: Command) -> Text {
   match command {
     :compare(options) => report.comparison(options.read_stories(), options.plan())
+    :learner(profile, options) =>
+      learner_report.describe(options.read_stories(), options.plan(), profile)
     :sounds(words) => OldTutor.break_into_words(words.join(" "))
       .map(word => "{word.text}: {word.sounds.join(" ")}\n")
       .join("")

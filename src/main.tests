@@ -39,3 +39,11 @@ test "compare refuses impossible options" {
   options = each("--days 5 --switch-after 6", "--days -1", "--days 2000001", "--allow -1")
   expect run("compare {options}") == 2 and Stdout.out == ""
 }
+
+test "learner follows one child, wherever the switch falls" {
+  options = each("--days 0", "--days 4 --switch-after 0", "--days 4", "--days 4 --switch-after 4")
+  expect run("learner dev {options}") == 0
+  expect Stdout.out.starts_with("dev struggles") and Stdout.out.contains("The Loud Owl")
+}
+
+test "learner refuses an unknown name" { expect run("learner zed") == 2 and Stdout.out == "" }
