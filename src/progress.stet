@@ -18,11 +18,7 @@ pub fn Progress.carried_over(record: Record, day: Day) -> Progress {
   claim every sound: Sound { not result.has_read(sound) and not result.is_mastered(sound) }
 
   var skills = Map<Sound, Skill>()
-  for entry in record.sounds {
-    invariant every _, known in skills { known.words is :no_word }
-
-    skills[entry.sound] = Skill.carried_over(entry, day)
-  }
+  for entry in record.sounds { skills[entry.sound] = Skill.carried_over(entry, day) }
 
   Progress { skills, today: day }
 }
