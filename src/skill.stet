@@ -59,6 +59,10 @@ fn Skill.schedule(edit self, day: Day, gap: Size) {
 }
 
 pub fn Skill.read_right(edit self, word: Str, day: Day) {
+  // No sitting is counted twice.
+  claim @last_right_day == max(old @last_right_day, day)
+  claim @sittings == old @sittings + if day > old @last_right_day { 1 } else { 0 }
+
   @confidence = raised(@confidence)
   match @words {
     :no_word => @words = :one_word(word)
