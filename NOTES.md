@@ -15,3 +15,20 @@
    was done under the old tutor.
 4. A mistake is put down to one sound of the misread word, and costs no other sound its mastery.
 5. A story that my child is ready for isn't held back.
+
+## Other rules
+- Old reviews are daily until a streak of 5, then 2 days apart, 4 from a streak of 7, and 7 from 10.
+- New confidence in a sound starts at 40%, and a right reading closes a quarter of the gap to 100%.
+- In a mistake, each sound loses up to a quarter of its confidence, by its share of the doubt. A tie
+  for the blame goes to the first sound. The blamed sound loses its mastery only if it's below 70%.
+- A mistake on a repeated word is given a likely cause in the report, but changes no progress.
+- A sound that has only been read in one word needs four sittings for mastery, and not two.
+- At the handover, a streak counts as up to three right readings, in one sitting, of no known word.
+- Under both rules, a sitting drills up to four due sounds and two for the first locked story, with up
+  to three words each, taken from that story and the open ones. Then the child reads the open story
+  that has waited longest. Stories open after the sitting, and may open out of order.
+- Capitals, apostrophes and punctuation are ignored. A word with anything else but a to z is refused.
+  Titles aren't sounded out.
+- The breakdown goes by spelling and a short list of tricky words, so "is" ends in s, and "snow" has
+  the sound in "cow".
+- The exit code is 2 for a wrong command line, and 1 for a word or a file that can't be read.
