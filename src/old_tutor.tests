@@ -1,4 +1,7 @@
 // These tests call the real Python module.
+import random
+import ./plain_old_rules { PlainOldRules }
+import ./samples
 
 fn sounded_out(text: Str) -> Text {
   OldTutor.break_into_words(text).map(word => word.sounds.join("-")).join(" ")
@@ -65,4 +68,41 @@ test "the last day has a review date" {
   var streaks = after_repeating("a", 20)
   streaks.record("a", true, 2_000_000)
   expect streaks.export().sounds[0].review_day == 2_000_007
+}
+
+test "reviews are daily until a streak of 5, then 2 days apart, 4 from 7, and 7 from 10" {
+  var streaks = after_repeating("a", 0)
+  for gap in [1, 1, 1, 1, 2, 2, 4, 4, 4, 7, 7, 7] {
+    streaks.record("a", true, 10)
+    expect streaks.due_sounds(9 + gap) == [] and streaks.due_sounds(10 + gap) == ["a"]
+  }
+}
+
+type Allowance = Int where 0 <= it <= 4
+
+test "the old tutor and its export agree with the plain old rules" (
+  seed: Int,
+  allowance: Allowance,
+) {
+  stories = samples.stories()
+  var streaks = Streaks.start(stories.map(story => story.sounds.keys()), allowance)
+  var plain = PlainOldRules {}, open = Set<Int>(), rng = random.new(seed)
+  for day in 1..=15 {
+    expect streaks.due_sounds(day) == plain.due(day)
+    for attempt in samples.sitting(stories, edit rng) {
+      streaks.record(attempt.word.text, attempt.is_right, day)
+      plain.record(attempt.word, attempt.is_right, day)
+    }
+
+    expect streaks.mastered_sounds() == plain.mastered()
+    open.add_all(samples.ready(stories, plain.mastered(), allowance))
+
+    // Each call has to unlock the day's stories by itself, so only one is made.
+    if rng.chance(0.5) {
+      expect streaks.open_stories() == open.keys().sorted()
+    } else {
+      expect streaks.export()
+        == Record { sounds: plain.sounds(), open_stories: open.keys().sorted() }
+    }
+  }
 }

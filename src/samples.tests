@@ -1,0 +1,34 @@
+// A small course and made-up reading, for comparing the rules with their plain versions.
+import random
+import ./course { Story }
+import ./old_tutor { Sound, Word }
+
+// The third story is easier than the second, so stories can open out of order. Only "zip" has z.
+pub fn stories() -> List<Story> {
+  course.parse("# 1\nPat sat. Tap!\n# 2\nDad did a zip.\n# 3\nIt is a tin.\n# 4\nThe big red hen.")
+}
+
+pub data Try { word: Word, is_right: Bool }
+
+// Some sittings are empty, some go well and some badly, and most repeat words.
+pub fn sitting(stories: [Story], edit rng: random.Rng) -> List<Try> {
+  words = stories.flat_map(story => story.words)
+  accuracy = [1.0, 1.0, 0.9, 0.4][rng.below(4)]
+  var tries = List<Try>()
+  for _ in 0..rng.below(5) * 6 {
+    tries.push(Try { word: words[rng.below(words.size)], is_right: rng.chance(accuracy) })
+  }
+
+  tries
+}
+
+// The positions of the stories whose words have no more unmastered sounds than are allowed.
+pub fn ready(stories: [Story], mastered: [Sound], allowance: Int) -> Set<Int> {
+  var positions = Set<Int>()
+  for position, story in stories {
+    sounds = Set.of(story.words.flat_map(word => word.sounds))
+    if sounds.difference(Set.of(mastered)).size <= allowance { positions.add(position) }
+  }
+
+  positions
+}
