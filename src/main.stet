@@ -27,6 +27,12 @@ Command is cli.Cli
 Options is cli.Cli { switch_after as "--switch-after DAY" }
 
 fn Options.plan(self) -> Plan {
+  claim result.days == @days and result.allowance == @allow and result.seed == @seed
+  claim match @switch_after {
+    some(day) => result.switch_day == day
+    none => 0 <= @days - 2 * result.switch_day <= 1
+  }
+
   Plan { days: @days, switch_day: @switch_after else (@days / 2), allowance: @allow, seed: @seed }
 }
 
@@ -35,6 +41,14 @@ fn Options.read_stories(self) -> List<Story> {
 }
 
 fn output_of(command: Command) -> Text {
+  // Every learner is run by the plan that the command line asked for.
+  claim before trial.run(plan: used) {
+    match command {
+      :compare(options) | :learner(_, options) => used == options.plan()
+      :sounds(_) => false
+    }
+  }
+
   match command {
     :compare(options) => report.comparison(options.read_stories(), options.plan())
     :learner(profile, options) =>

@@ -46,4 +46,29 @@ test "learner follows one child, wherever the switch falls" {
   expect Stdout.out.starts_with("dev struggles") and Stdout.out.contains("The Loud Owl")
 }
 
+test "each option reaches both reports" {
+  expect run("{each("compare", "learner ben")} --days 9 --switch-after 7 --allow 1") == 0
+  expect Stdout.out.lines()
+    .has("14 stories over 9 days, switching after day 7. A new story may have 1 unmastered sound.")
+}
+
+// The days that a part of the learner's report lists as sittings.
+fn days_in(text: Str) -> List<Int> {
+  text.lines().filter_map(line => line.words().first()?.to_int())
+}
+
+test "the rules switch after the day that's asked for, or else halfway" {
+  (option, switch_day) =
+    each(("", 3), ("--switch-after 0", 0), ("--switch-after 5", 5), ("--switch-after 7", 7))
+  expect run("learner ada --days 7 {option}") == 0
+  printed = Stdout.out.utf8_lossy()
+  (_, some(sittings)) = printed.cut_text("Before the switch") else panic("it lists the sittings")
+  (before, some(after)) = sittings.cut_text("After the switch") else panic("it has both parts")
+  days = [1, 2, 3, 4, 5, 6, 7]
+  expect days_in(before) == days[..switch_day] and days_in(after) == days[switch_day..]
+
+  // Only the new rules name a mistake's sound, which is in brackets.
+  expect not before.contains("(") and after.contains("(") == (switch_day < 7)
+}
+
 test "learner refuses an unknown name" { expect run("learner zed") == 2 and Stdout.out == "" }

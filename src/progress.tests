@@ -1,4 +1,8 @@
+import random
 import ./old_tutor { OldTutor }
+import ./plain_new_rules { PlainNewRules }
+import ./plain_old_rules { PlainOldRules }
+import ./samples
 
 fn word_of(text: Str) -> Word { OldTutor.break_into_words(text)[0] }
 
@@ -54,3 +58,39 @@ test "a forgotten sound is found from what the misread words share" {
 }
 
 test "a tie goes to the first sound" { expect Progress.new().likely_cause(word_of("chat")) == "ch" }
+
+type SwitchDay = Int where 0 <= it <= 4
+
+test "progress agrees with the plain new rules, with or without a handover" (
+  seed: Int,
+  switch_day: SwitchDay,
+) {
+  stories = samples.stories()
+  var progress = Progress.new(), plain = PlainNewRules {}, rng = random.new(seed)
+  if switch_day > 0 {
+    var earlier = PlainOldRules {}
+    for day in 1..=switch_day {
+      for attempt in samples.sitting(stories, edit rng) {
+        earlier.record(attempt.word, attempt.is_right, day)
+      }
+    }
+
+    progress =
+      Progress.carried_over(Record { sounds: earlier.sounds(), open_stories: [] }, switch_day)
+    plain = PlainNewRules.take_over(earlier.sounds(), switch_day)
+  }
+
+  for day in switch_day + 1..=20 {
+    expect progress.due_sounds(day) == plain.due(day)
+    for attempt in samples.sitting(stories, edit rng) {
+      expect progress.likely_cause(attempt.word) == plain.cause(attempt.word)
+      progress.record(attempt.word, attempt.is_right, day)
+      plain.record(attempt.word, attempt.is_right, day)
+      expect progress.mastered_sounds() == plain.mastered()
+    }
+
+    expect progress.skills.map(
+      (sound, known) => (sound, Int(known.confidence), Int(known.review_day))
+    ) == plain.skills.map((sound, known) => (sound, known.confidence, known.review_day))
+  }
+}

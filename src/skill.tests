@@ -18,6 +18,25 @@ test "a sound with only one word can be mastered over several sittings" {
   expect after([("zip", 1), ("zip", 2), ("zip", 3), ("zip", 4), ("zip", 5)]).is_mastered
 }
 
+test "after an old streak, one word still needs four sittings in all" {
+  var skill = Skill.carried_over(SoundRecord { sound: "z", streak: 50, review_day: 8 }, 1)
+  for day in 2..=3 { skill.read_right("zip", day) }
+  expect skill.confidence == 856 and not skill.is_mastered
+  skill.read_right("zip", 4)
+  expect skill.is_mastered
+}
+
+test "mastery is gained at exactly 85%, and kept at exactly 70%" {
+  short_by = each(0, 1)
+  var rising = Skill { confidence: 800 - short_by, words: :several, sittings: 2 }
+  rising.read_right("sat", 3)
+  expect rising.confidence == 850 - short_by and rising.is_mastered == (short_by == 0)
+
+  var falling = Skill { ..mastered(), confidence: 700 - short_by }
+  falling.blame(3)
+  expect falling.is_mastered == (short_by == 0)
+}
+
 test "reviews are daily until mastery, and then spread out" {
   expect after([("sat", 1), ("sat", 2)]).review_day == 3
   var skill = mastered()
