@@ -28,6 +28,8 @@ pub fn Progress.is_mastered(self, sound: Str) -> Bool {
 }
 
 pub fn Progress.mastered_sounds(self) -> List<Sound> {
+  claim every sound: Sound { result.has(sound) == @is_mastered(sound) }
+
   @skills.keys().filter(sound => @is_mastered(sound))
 }
 
@@ -42,6 +44,14 @@ fn Progress.confidence(self, sound: Str) -> Confidence {
 
 // The longest overdue come first.
 pub fn Progress.due_sounds(self, day: Day) -> List<Sound> {
+  claim every sound: Sound {
+    result.has(sound) == (@skills.get(sound) is some(known) and known.review_day <= day)
+  }
+
+  claim every at in 1..result.size {
+    @skills[result[at - 1]].review_day <= @skills[result[at]].review_day
+  }
+
   due = @skills.keys().filter(sound => @skills[sound].review_day <= day)
   due.sorted_by(sound => @skills[sound].review_day)
 }
