@@ -1,4 +1,6 @@
 // One child's progress under the new rules. All of a day's reading is one sitting.
+part repeating
+
 import ./old_tutor { Day, Record, Sound, Word }
 import ./skill { Confidence, Skill, doubt }
 
@@ -9,13 +11,18 @@ pub type Progress {
 }
 
 pub fn Progress.new() -> Progress {
-  claim every sound: Sound { not result.has_read(sound) }
+  claim every sound: Sound { not result.has_read(sound) and result.sittings(sound) == 0 }
 
   Progress {}
 }
 
 pub fn Progress.carried_over(record: Record, day: Day) -> Progress {
   claim every sound: Sound { not result.has_read(sound) and not result.is_mastered(sound) }
+
+  // A streak is at most one sitting, and reading on the same day won't make it two.
+  claim every sound: Sound {
+    result.sittings(sound) <= if result.has_counted(sound, day) { 1 } else { 0 }
+  }
 
   var skills = Map<Sound, Skill>()
   for entry in record.sounds { skills[entry.sound] = Skill.carried_over(entry, day) }
@@ -36,6 +43,32 @@ pub fn Progress.mastered_sounds(self) -> List<Sound> {
 // Whether the child has read any word with this sound correctly under the new rules.
 pub spec fn Progress.has_read(self, sound: Str) -> Bool {
   @skills.get(sound) is some(known) and known.words is not :no_word
+}
+
+// Right readings under the new rules have brought the sound to at least 80% confidence.
+pub spec fn Progress.is_nearly_mastered(self, sound: Str) -> Bool {
+  @has_read(sound) and @confidence(sound) >= 800
+}
+
+// How many sittings had a right reading of the sound. An old streak counts as one.
+pub spec fn Progress.sittings(self, sound: Str) -> Int { @skills.get(sound)?.sittings else 0 }
+
+// Whether a right reading on that day would add nothing to the sound's sittings.
+spec fn Progress.has_counted(self, sound: Str, day: Int) -> Bool {
+  (@skills.get(sound)?.last_right_day else 0) >= day
+}
+
+spec fn counts_sitting_once(before: Progress, after: Progress, sound: Str, day: Int) -> Bool {
+  after.has_counted(sound, day)
+    and after.sittings(sound)
+      == before.sittings(sound) + if before.has_counted(sound, day) { 0 } else { 1 }
+}
+
+spec fn gains_nothing(before: Progress, after: Progress, sound: Str, day: Int) -> Bool {
+  after.confidence(sound) <= before.confidence(sound)
+    and after.has_read(sound) == before.has_read(sound)
+    and after.sittings(sound) == before.sittings(sound)
+    and after.has_counted(sound, day) == before.has_counted(sound, day)
 }
 
 fn Progress.confidence(self, sound: Str) -> Confidence {
@@ -79,10 +112,10 @@ pub fn Progress.record(edit self, word: Word, is_right: Bool, day: Day) {
 
   claim if day == old @today and (old @words_today).has(word.text) { identical(self, old self) }
 
-  // Mastery is gained only by reading the sound correctly, and never the first time.
+  // Mastery is gained only by reading the sound correctly, and only after earlier reading.
   claim every sound: Sound {
     if @is_mastered(sound) and not (old self).is_mastered(sound) {
-      is_right and word.sounds.has(sound) and (old self).has_read(sound)
+      is_right and word.sounds.has(sound) and (old self).is_nearly_mastered(sound)
     }
   }
 
@@ -90,6 +123,15 @@ pub fn Progress.record(edit self, word: Word, is_right: Bool, day: Day) {
   claim every sound: Sound {
     if (old self).is_mastered(sound) and not @is_mastered(sound) {
       not is_right and sound == (old self).likely_cause(word)
+    }
+  }
+
+  // Only a right first try helps a sound, and a sitting is counted once however many there are.
+  claim every sound: Sound {
+    if is_right and word.sounds.has(sound) and not (old self).is_repeat(word, day) {
+      counts_sitting_once(old self, self, sound, day)
+    } else {
+      gains_nothing(old self, self, sound, day)
     }
   }
 
@@ -107,17 +149,29 @@ fn Progress.credit(edit self, word: Word, day: Day) {
 
   claim every sound: Sound {
     if @is_mastered(sound) and not (old self).is_mastered(sound) {
-      word.sounds.has(sound) and (old self).has_read(sound)
+      word.sounds.has(sound) and (old self).is_nearly_mastered(sound)
+    }
+  }
+
+  claim every sound: Sound {
+    if word.sounds.has(sound) {
+      counts_sitting_once(old self, self, sound, day)
+    } else {
+      @skills.get(sound) == (old @skills).get(sound)
     }
   }
 
   sounds = Set.of(word.sounds)
   for credited in sounds {
+    invariant every sound in sounds {
+      _rest.has(sound) or counts_sitting_once(old self, self, sound, day)
+    }
+
     invariant every sound: Sound {
       if _rest.has(sound) or not word.sounds.has(sound) {
         @skills.get(sound) == (old @skills).get(sound)
       } else if @is_mastered(sound) {
-        (old self).has_read(sound)
+        (old self).is_mastered(sound) or (old self).is_nearly_mastered(sound)
       } else {
         not (old self).is_mastered(sound)
       }
@@ -136,37 +190,19 @@ fn Progress.share_blame(edit self, word: Word, day: Day) {
     }
   }
 
+  claim every sound: Sound { gains_nothing(old self, self, sound, day) }
+
   cause = @likely_cause(word)
   suspects = Set.of(word.sounds).into_list()
   word_doubt = suspects.sum(sound => doubt(@confidence(sound)))
-  for sound in suspects {
-    @skills.get_or_insert(sound, Skill.new()).suspect(word_doubt)
+  for suspect in suspects {
+    invariant every sound: Sound {
+      gains_nothing(old self, self, sound, day)
+        and @is_mastered(sound) == (old self).is_mastered(sound)
+    }
+
+    @skills.get_or_insert(suspect, Skill.new()).suspect(word_doubt)
   }
 
   @skills.get_or_insert(cause, Skill.new()).blame(day)
-}
-
-// States rule 3 of NOTES.md for the prover: however often a word is tried in one sitting, a sound
-// that has no other reading behind it isn't mastered afterward.
-pub fn repeating_is_not_enough(
-  take progress: Progress,
-  word: Word,
-  tries: [Bool],
-  day: Day,
-  sound: Sound,
-) -> Bool {
-  require day >= progress.today
-
-  claim if not (old progress).has_read(sound) { result }
-
-  for is_right in tries {
-    invariant if not (old progress).has_read(sound) {
-      not progress.is_mastered(sound)
-        and (not progress.has_read(sound) or progress.is_repeat(word, day))
-    }
-
-    progress.record(word, is_right, day)
-  }
-
-  not progress.is_mastered(sound)
 }

@@ -24,6 +24,16 @@ test "repeating a word adds nothing to the first try, even with other words betw
   expect often == once and not often.is_mastered("s")
 }
 
+test "after earlier reading, a repeated word masters a sound only if one try would" {
+  earlier_days = each(1..=4)
+  var once = Progress.new()
+  for day in 1..=earlier_days { once.read_all("sip", day) }
+  var often = copy once
+  once.read_all("sat mud", 5)
+  often.read_all("sat mud ".repeat(50), 5)
+  expect often == once and often.is_mastered("s") == (earlier_days == 4)
+}
+
 test "echoing a word after a mistake doesn't undo the mistake" {
   var progress = Progress.new()
   progress.record(word_of("a"), false, 1)

@@ -1,14 +1,13 @@
 // A small course and made-up reading, for comparing the rules with their plain versions.
 import random
 import ./course { Story }
-import ./old_tutor { Sound, Word }
+import ./old_tutor { Sound }
+import ./progress { Try }
 
 // The third story is easier than the second, so stories can open out of order. Only "zip" has z.
 pub fn stories() -> List<Story> {
   course.parse("# 1\nPat sat. Tap!\n# 2\nDad did a zip.\n# 3\nIt is a tin.\n# 4\nThe big red hen.")
 }
-
-pub data Try { word: Word, is_right: Bool }
 
 // Some sittings are empty, some go well and some badly, and most repeat words.
 pub fn sitting(stories: [Story], edit rng: random.Rng) -> List<Try> {

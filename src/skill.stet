@@ -18,7 +18,7 @@ pub type Skill {
   pub readonly is_mastered: Bool = false,
   pub readonly words: Words = :no_word,
   pub readonly sittings: Size = 0,  // how many had a correct reading
-  last_right_day: Day = 0,
+  pub readonly last_right_day: Day = 0,
   pub readonly review_day: Size = 0,
   scheduled_on: Day = 0,
   gap: Size = 1,
@@ -89,6 +89,8 @@ pub fn doubt(confidence: Confidence) -> Int { 1010 - confidence }
 // Lowers the confidence by this sound's share of all the doubt in a misread word.
 pub fn Skill.suspect(edit self, word_doubt: Int) {
   require word_doubt >= doubt(@confidence)
+
+  claim @confidence <= old @confidence
 
   @confidence -= @confidence * doubt(@confidence) / word_doubt / 4
 }
