@@ -13,7 +13,7 @@ pub type NewTutor {
   }
 
 pub fn NewTutor.new() -> NewTutor {
-  claim result.open_stories.is_empty()
+  claim result.open_stories.is_empty() and identical(result.progress, Progress.new())
 
   NewTutor { progress: Progress.new(), open_stories: Set() }
 }
@@ -27,6 +27,7 @@ pub fn NewTutor.take_over(record: Record, day: Day) -> NewTutor {
 
   // No streak is taken for mastery.
   claim every sound: Sound { not result.progress.is_mastered(sound) }
+  claim identical(result.progress, Progress.carried_over(record, day))
 
   NewTutor {
     progress: Progress.carried_over(record, day),
@@ -36,20 +37,29 @@ pub fn NewTutor.take_over(record: Record, day: Day) -> NewTutor {
 
 pub fn NewTutor.record(edit self, word: Word, is_right: Bool, day: Day) {
   claim @open_stories == old @open_stories
+  claim identical(@progress, (old @progress).after_try(word, is_right, day))
 
   @progress.record(word, is_right, day)
 }
 
-pub fn NewTutor.offer_stories(edit self, stories: [Story], allowance: Size) {
-  // A newly offered story is within the allowance, and every story that's within it is offered.
-  claim every position: Int {
-    if not (old @open_stories).has(position) {
-      @open_stories.has(position)
-        == (stories.get(position) is some(story)
-          and story.sounds.count(sound => not @progress.is_mastered(sound)) <= allowance)
-    }
+// Rules 1, 2 and 5 of NOTES.md: the open stories are exactly those that were open before, and those
+// with no more unmastered sounds than are allowed.
+pub spec fn NewTutor.has_offered(
+  self,
+  open_before: Set<Int>,
+  stories: [Story],
+  allowance: Int,
+) -> Bool {
+  every position: Int {
+    @open_stories.has(position)
+      == (open_before.has(position)
+        or (stories.get(position) is some(story)
+          and story.sounds.count(sound => not @progress.is_mastered(sound)) <= allowance))
   }
+}
 
+pub fn NewTutor.offer_stories(edit self, stories: [Story], allowance: Size) {
+  claim @has_offered(old @open_stories, stories, allowance)
   claim identical(@progress, old @progress)
 
   for at, story in stories {

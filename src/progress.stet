@@ -142,6 +142,13 @@ pub fn Progress.record(edit self, word: Word, is_right: Bool, day: Day) {
   @words_today.add(word.text)
 }
 
+// What `record` leaves, in a form that claims can call.
+pub fn Progress.after_try(self, word: Word, is_right: Bool, day: Day) -> Progress {
+  var next = copy self
+  next.record(word, is_right, day)
+  next
+}
+
 fn Progress.credit(edit self, word: Word, day: Day) {
   claim every sound: Sound {
     if (old self).is_mastered(sound) { @is_mastered(sound) }

@@ -7,6 +7,12 @@ import ./old_tutor { Day, Sound, Streaks, Word }
 pub type Tutor = old_rules(Streaks) | new_rules(NewTutor)
 
 pub fn Tutor.advice(self, day: Day) -> Advice {
+  claim if self is :new_rules(rules) {
+    result.due == rules.progress.due_sounds(day) and every sound: Sound {
+      result.mastered.has(sound) == rules.progress.is_mastered(sound)
+    }
+  }
+
   match self {
     :old_rules(streaks) => Advice {
       mastered: Set.of(streaks.mastered_sounds()),
@@ -25,6 +31,13 @@ pub fn Tutor.likely_cause(self, word: Word) -> Sound? {
 }
 
 pub fn Tutor.record(edit self, word: Word, is_right: Bool, day: Day) {
+  claim match old self {
+    :old_rules(_) => self is :old_rules(_)
+    :new_rules(before) => self is :new_rules(after)
+      and after.open_stories == before.open_stories
+      and identical(after.progress, before.progress.after_try(word, is_right, day))
+  }
+
   match edit self {
     :old_rules(streaks) => streaks.record(word.text, is_right, day)
     :new_rules(rules) => rules.record(word, is_right, day)
@@ -33,6 +46,14 @@ pub fn Tutor.record(edit self, word: Word, is_right: Bool, day: Day) {
 
 // Opens the stories that have been earned, and returns all that are open.
 pub fn Tutor.offer_stories(edit self, stories: [Story], allowance: Size) -> Set<Int> {
+  claim match old self {
+    :old_rules(_) => self is :old_rules(_)
+    :new_rules(before) => self is :new_rules(after)
+      and after.has_offered(before.open_stories, stories, allowance)
+      and identical(after.progress, before.progress)
+      and result == after.open_stories
+  }
+
   match edit self {
     :old_rules(streaks) => Set.of(streaks.open_stories())
     :new_rules(rules) => {
@@ -43,6 +64,13 @@ pub fn Tutor.offer_stories(edit self, stories: [Story], allowance: Size) -> Set<
 }
 
 pub fn Tutor.hand_over(edit self, day: Day) {
+  // The new rules start from just what Python exported.
+  claim if old self is :old_rules(_) {
+    self is :new_rules(rules)
+      and last Streaks.export returned record
+      and identical(rules, NewTutor.take_over(record, day))
+  }
+
   if edit self is :old_rules(streaks) {
     record = streaks.export()
     self = :new_rules(NewTutor.take_over(record, day))
