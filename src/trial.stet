@@ -3,7 +3,7 @@ import ./course { Story }
 import ./learner { Learner, Profile }
 import ./lesson { WordBank }
 import ./new_tutor { NewTutor }
-import ./old_tutor { Day, Sound, Streaks, Word }
+import ./old_tutor { Day, Record, Sound, Streaks, Word }
 import ./tutor { Tutor }
 
 pub table Track | label: Str {
@@ -54,6 +54,27 @@ type Trial {
 
 // Every track has the same seed, so the old and the switched are identical until the switch.
 pub fn run(stories: [Story], plan: Plan, profile: Profile, track: Track) -> Diary {
+  // Each day passes once, in order, and stories are only ever offered by the plan's allowance.
+  claim Trial.pass_day.calls.size == plan.days + 1
+  claim before Trial.pass_day(trial, day, followed) {
+    day == Trial.pass_day.calls.size and trial.plan == plan and followed == track
+  }
+
+  claim before NewTutor.offer_stories(_, offered, allowance) {
+    offered == stories and allowance == plan.allowance
+  }
+
+  // The new rules are in force on just the days that the track says.
+  claim before Trial.pass_day(trial, day, _) {
+    (trial.tutor is :new_rules(_))
+      == (track is :new_rules or (track is :switched and day > plan.switch_day))
+  }
+
+  // Every story that the old tutor hands over is still open at the end of the course.
+  claim every Streaks.export returned record {
+    every position in record.open_stories { result.open_stories.has(position) }
+  }
+
   tutor: Tutor = match track {
     :old_rules | :switched =>
       :old_rules(Streaks.start(stories.map(story => story.sounds.keys()), plan.allowance))
@@ -69,39 +90,99 @@ pub fn run(stories: [Story], plan: Plan, profile: Profile, track: Track) -> Diar
     last_read_on: List.filled(stories.size, 0),
   }
 
-  // Day 0 has no sitting, and opens any story that's within the allowance from the start.
-  for day in 0..=plan.days {
-    if day > 0 and profile.attends(day) { trial.sit(day) }
-    trial.offer_stories(day)
-    if track is :switched and day == plan.switch_day { trial.hand_over(day) }
-    trial.learner.sleep()
+  for day in 0..plan.days + 1 {
+    invariant Trial.pass_day.calls.size == day
+    invariant (trial.tutor is :new_rules(_))
+      == (track is :new_rules or (track is :switched and day > plan.switch_day))
+    invariant every Streaks.export returned record { trial.keeps_open(record) }
+
+    trial.pass_day(day, track)
   }
 
   take trial.diary
 }
 
+// The new rules have offered this trial's stories by its plan, and the diary shows their answer.
+spec fn Trial.has_offered(self, open_before: Set<Int>) -> Bool {
+  @tutor is :new_rules(rules)
+    and rules.has_offered(open_before, @stories, @plan.allowance)
+    and @diary.open_stories == rules.open_stories
+}
+
+spec fn Trial.keeps_open(self, record: Record) -> Bool {
+  @tutor is :new_rules(rules) and every position in record.open_stories {
+    rules.open_stories.has(position) and @diary.open_stories.has(position)
+  }
+}
+
+// Day 0 has no sitting, and opens any story that's within the allowance from the start.
+fn Trial.pass_day(edit self, day: Day, track: Track) {
+  // The offer goes by what's mastered at the end of the day, whether or not the child came.
+  claim if old @tutor is :new_rules(before) { @has_offered(before.open_stories) }
+
+  // All of the day's reading is one sitting.
+  claim before Tutor.record(day: recorded) { recorded == day }
+
+  claim (@tutor is :new_rules(_))
+    == (old @tutor is :new_rules(_) or (track is :switched and day == @plan.switch_day))
+  claim every Streaks.export returned record { @keeps_open(record) }
+  claim every record: Record {
+    if (old self).keeps_open(record) { @keeps_open(record) }
+  }
+
+  if day > 0 and @profile.attends(day) { @sit(day) }
+  @offer_stories(day)
+  if track is :switched and day == @plan.switch_day { @hand_over(day) }
+  @learner.sleep()
+}
+
 // Practises, and then reads the open story that has waited longest.
 fn Trial.sit(edit self, day: Day) {
+  claim @tutor.opened_by_new_rules() == (old @tutor).opened_by_new_rules()
+
   var sitting = Sitting { day }
   for drill in lesson.plan(@bank, @tutor.advice(day), @stories.get(@first_locked), day) {
+    invariant @tutor.opened_by_new_rules() == (old @tutor).opened_by_new_rules()
+
     sitting.practice.push(Practice { sound: drill.sound, was_known: @learner.knows(drill.sound) })
     @learner.drill(drill.sound)
-    for word in drill.words {
-      for _ in 0..@profile.tries { @read(word, edit sitting) }
-    }
+    @read_each(drill.words, @profile.tries, edit sitting)
   }
 
   open = @diary.open_stories.keys()
   if open.min_by(position => (@last_read_on[position], position)) is some(position) {
     sitting.story = position
     @last_read_on[position] = day
-    for word in @stories[position].words { @read(word, edit sitting) }
+    @read_each(@stories[position].words, 1, edit sitting)
   }
 
   @diary.sittings.push(sitting)
 }
 
+fn Trial.read_each(edit self, words: [Word], tries: Size, edit sitting: Sitting) {
+  claim @tutor.opened_by_new_rules() == (old @tutor).opened_by_new_rules()
+
+  for word in words {
+    invariant @tutor.opened_by_new_rules() == (old @tutor).opened_by_new_rules()
+
+    for _ in 0..tries {
+      invariant @tutor.opened_by_new_rules() == (old @tutor).opened_by_new_rules()
+
+      @read(word, edit sitting)
+    }
+  }
+}
+
 fn Trial.read(edit self, word: Word, edit sitting: Sitting) {
+  // The tutor hears each try once, and can't tell a careless slip from any other mistake.
+  claim Tutor.record.calls.size == 1
+  claim before Tutor.record(_, heard, is_right, day) {
+    heard == word
+      and day == old sitting.day
+      and last Learner.read returned reading
+      and is_right == (reading is :right)
+  }
+
   reading = @learner.read(word)
   sitting.words_read += 1
   if reading is not :right {
@@ -113,6 +194,11 @@ fn Trial.read(edit self, word: Word, edit sitting: Sitting) {
 }
 
 fn Trial.offer_stories(edit self, day: Day) {
+  claim match old @tutor {
+    :old_rules(_) => @tutor is :old_rules(_)
+    :new_rules(before) => @has_offered(before.open_stories)
+  }
+
   open = @tutor.offer_stories(@stories, @plan.allowance)
   for position in open.difference(@diary.open_stories) {
     unknown = @stories[position].sounds.count(sound => not @learner.knows(sound))
@@ -126,6 +212,8 @@ fn Trial.offer_stories(edit self, day: Day) {
 }
 
 fn Trial.hand_over(edit self, day: Day) {
+  claim every Streaks.export returned record { @has_offered(Set.of(record.open_stories)) }
+
   open_before = @diary.open_stories
   @tutor.hand_over(day)
   @offer_stories(day)

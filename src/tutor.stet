@@ -6,6 +6,11 @@ import ./old_tutor { Day, Sound, Streaks, Word }
 
 pub type Tutor = old_rules(Streaks) | new_rules(NewTutor)
 
+// Only Python knows which stories are open under the old rules.
+pub spec fn Tutor.opened_by_new_rules(self) -> Set<Int>? {
+  if self is :new_rules(rules) { rules.open_stories } else { none }
+}
+
 pub fn Tutor.advice(self, day: Day) -> Advice {
   claim if self is :new_rules(rules) {
     result.due == rules.progress.due_sounds(day) and every sound: Sound {
