@@ -1,3 +1,6 @@
+import ./plain_trial
+import ./samples
+
 type SwitchDay = Int where 0 <= it <= 25
 type Allowance = Int where 0 <= it <= 6
 
@@ -24,6 +27,59 @@ test "whenever the switch comes, it changes nothing before it and locks nothing"
   for sitting in after.sittings {
     expect sitting.mistakes.all(mistake => (mistake.blamed is none) == (sitting.day <= switch_day))
   }
+}
+
+fn expect_plain_diary(stories: [Story], plan: Plan, profile: Profile, track: Track) {
+  diary = run(stories, plan, profile, track)
+  plain = plain_trial.run(stories, plan, profile, track)
+
+  // The parts come first, since their differences are easier to read.
+  for at, sitting in plain.sittings { expect diary.sittings.get(at) == sitting }
+  expect diary.openings == plain.openings
+  expect diary == plain
+}
+
+test "the diary agrees with a plain trial's" (
+  profile: Profile,
+  track: Track,
+  switch_day: SwitchDay,
+  allowance: Allowance,
+  seed: Int,
+) {
+  set_time_limit(120s)
+  expect_plain_diary(
+    samples.stories(),
+    Plan { days: 25, switch_day, allowance, seed },
+    profile,
+    track,
+  )
+}
+
+// Fay is away on the day of this switch, and is back from day 36.
+test "the diary agrees with a plain trial's on the built-in course" {
+  set_time_limit(120s)
+  plan = Plan { days: 45, switch_day: 24, allowance: 2, seed: 1 }
+  expect_plain_diary(course.built_in(), plan, each(Profile.all), each(Track.all))
+}
+
+test "with no stories, nothing comes up for review" {
+  diary = run([], Plan { days: 4, switch_day: 2, allowance: 2, seed: 2 }, :ada, each(Track.all))
+  expect diary.sittings == [1, 2, 3, 4].map(day => Sitting { day })
+}
+
+test "a story with just the allowed number of unknown sounds isn't too early" {
+  // Nobody knows any sound on day 0, and the first story has four.
+  diary = run(
+    short_course(),
+    Plan { days: 0, switch_day: 0, allowance: 4, seed: 1 },
+    :ada,
+    each(Track.all),
+  )
+  expect diary.openings == Map.of_pairs([(0, Opening { day: 0, is_too_early: false })])
+}
+
+test "a story that was lost at a handover wouldn't count as kept" {
+  expect Handover { open_before: Set.of([0, 1]), open_after: Set.of([1, 2, 3]) }.kept() == 1
 }
 
 test "nobody gets stuck under the new rules, even with no allowance" {
