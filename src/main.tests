@@ -72,3 +72,31 @@ test "the rules switch after the day that's asked for, or else halfway" {
 }
 
 test "learner refuses an unknown name" { expect run("learner zed") == 2 and Stdout.out == "" }
+
+// These are the program's own output, kept to show any change. README.md quotes the first, so a
+// change that's meant belongs there too.
+const expected_comparison: [u8] = embed "expected/compare.txt"
+const expected_learner: [u8] = embed "expected/learner.txt"
+
+test "the default comparison is the one that README.md quotes" {
+  expect run("compare") == 0 and Stdout.out == expected_comparison
+}
+
+test "a learner's whole report" {
+  expect run("learner ada --days 14 --switch-after 4 --allow 1 --seed 7") == 0
+  expect Stdout.out == expected_learner
+}
+
+test "a course of no days has no mistakes to score" {
+  expect run("compare --days 0") == 0
+  expect Stdout.out.contains("handover: 0 of 0.\nNo mistake was caused by a sound.\n")
+}
+
+test "learner reads a file of stories, and says what's wrong with one" {
+  Fs.files["mine"] = copy "# One\nPat sat.".bytes
+  Fs.files["empty"] = []
+  Fs.files["bare"] = copy "# One".bytes
+  expect run("learner ada --stories empty") == 1 and run("learner ada --stories bare") == 1
+  expect Log.lines == ["nextstory: there are no stories", "nextstory: the story One has no words"]
+  expect run("learner ada --stories mine") == 0 and Stdout.out.contains("\n1 story over 60 days")
+}
