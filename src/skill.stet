@@ -34,6 +34,7 @@ fn raised(confidence: Confidence) -> Confidence { confidence + (1000 - confidenc
 // The streak may be one word repeated in one sitting, so it counts as one sitting, with no words.
 pub fn Skill.carried_over(record: SoundRecord, day: Day) -> Skill {
   claim result.words is :no_word and result.review_day == record.review_day
+  claim result.sittings == if record.streak == 0 { 0 } else { 1 }
 
   var confidence = Skill.new().confidence
   for _ in 0..min(record.streak, longest_carried_streak) { confidence = raised(confidence) }

@@ -26,6 +26,19 @@ test "after an old streak, one word still needs four sittings in all" {
   expect skill.is_mastered
 }
 
+test "a broken streak isn't a sitting, so one more isn't enough" {
+  streak = each(0, 1)
+  var skill = Skill.carried_over(SoundRecord { sound: "s", streak, review_day: 2 }, 1)
+  for word in ["sat", "sip", "sun", "sad", "sit", "sap"] { skill.read_right(word, 2) }
+  expect skill.is_mastered == (streak == 1)
+}
+
+test "reading on the day of the handover keeps the old review date" {
+  var skill = Skill.carried_over(SoundRecord { sound: "s", streak: 10, review_day: 8 }, 1)
+  skill.read_right("sat", 1)
+  expect skill.review_day == 8
+}
+
 test "mastery is gained at exactly 85%, and kept at exactly 70%" {
   short_by = each(0, 1)
   var rising = Skill { confidence: 800 - short_by, words: :several, sittings: 2 }
