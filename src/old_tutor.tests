@@ -18,9 +18,34 @@ test "a silent e, a final y and tricky words" {
   expect sounded_out("I said have the") == "igh s-e-d h-a-v th-u"
 }
 
+test "each spelling of more than one letter" {
+  expect sounded_out("miss mutt puppet inn knit hammer add egg sock brr wrap rabbit")
+    == "m-i-s m-u-t p-u-p-e-t i-n n-i-t h-a-m-ur a-d e-g s-o-k b-r r-a-p r-a-b-i-t"
+  expect sounded_out("off graph bell badge whip buzz quiz chip match shop thin ring")
+    == "o-f g-r-a-f b-e-l b-a-j w-i-p b-u-z qu-i-z ch-i-p m-a-ch sh-o-p th-i-n r-i-ng"
+  expect sounded_out("rain play feet sea high pie boat toe moon new blue")
+    == "r-ai-n p-l-ai f-ee-t s-ee h-igh p-igh b-oa-t t-oa m-oo-n n-oo b-l-oo"
+  expect sounded_out("car fork more saw fur her bird cow loud coin toy")
+    == "k-ar f-or-k m-or s-or f-ur h-ur b-ur-d k-ow l-ow-d k-oi-n t-oi"
+}
+
+test "a silent e lengthens each vowel, across each consonant" {
+  expect sounded_out("tube ride safe joke mule theme line rope case gate five maze")
+    == "t-oo-b r-igh-d s-ai-f j-oa-k m-oo-l th-ee-m l-igh-n r-oa-p k-ai-s g-ai-t f-igh-v m-ai-z"
+}
+
+test "each tricky word" {
+  expect sounded_out("i the to do you of go no so was said are")
+    == "igh th-u t-oo d-oo y-oo o-v g-oa n-oa s-oa w-o-z s-e-d ar"
+  expect sounded_out("he she we me be they have give come some one")
+    == "h-ee sh-ee w-ee m-ee b-ee th-ai h-a-v g-i-v k-u-m s-u-m w-u-n"
+}
+
+test "other words go by their spelling" { expect sounded_out("is snow") == "i-s s-n-ow" }
+
 test "capitals and punctuation don't make a different word" {
-  words = OldTutor.break_into_words("“Cat!” CAT,cat—cat’s ...")
-  expect words.map(word => word.text) == ["cat", "cat", "cat", "cats"]
+  words = OldTutor.break_into_words("“Cat!” CAT,cat—cat’s cat's ...")
+  expect words.map(word => word.text) == ["cat", "cat", "cat", "cats", "cats"]
 }
 
 test "a word with anything but letters is refused" {
@@ -30,10 +55,16 @@ test "a word with anything but letters is refused" {
 
 type Letter = u8 where 'a' <= it <= 'z'
 
-test "any run of letters is one word" (first: Letter, rest: List<Letter>) {
+const listed_sounds: Set<Text> = Set.of(
+  "s a t p i n m d g o k e u r h b f l j v w x y z qu ch sh th ng ai ee igh oa oo ar or ur ow oi".words()
+    .map(sound => "{sound}")
+)
+
+test "any run of letters is one word, made of listed sounds" (first: Letter, rest: List<Letter>) {
   var text = "{Char(first)}"
   for letter in rest { text.push(letter) }
   expect OldTutor.break_into_words(text).map(word => word.text) == [text]
+  expect OldTutor.break_into_words(text)[0].sounds.all(sound => listed_sounds.has(sound))
 }
 
 fn after_repeating(word: Str, times: Size) -> Streaks {
