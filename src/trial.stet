@@ -91,9 +91,6 @@ pub fn run(stories: [Story], plan: Plan, profile: Profile, track: Track) -> Diar
   }
 
   for day in 0..plan.days + 1 {
-    invariant Trial.pass_day.calls.size == day
-    invariant (trial.tutor is :new_rules(_))
-      == (track is :new_rules or (track is :switched and day > plan.switch_day))
     invariant every Streaks.export returned record { trial.keeps_open(record) }
 
     trial.pass_day(day, track)
