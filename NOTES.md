@@ -4,6 +4,8 @@
 - **Should an old streak count as mastery after the handover?** The old tutor doesn't record which
   words made a streak, so it may be one word repeated in one sitting. Decided: no. It gives a head
   start, and the child confirms the sound by reading. New stories can pause for a few days meanwhile.
+- **Can a repeated word finish a sound's mastery?** The spec only says that it can't "by itself".
+  Decided: its first try counts like any other, so it can finish what earlier reading nearly did.
 - **How many unmastered sounds are allowed?** The spec gives no number. Decided: 2, or `--allow N`.
   A story that was already open stays open even if it has more.
 - **What is a sitting?** Decided: all of one day's reading, so reopening the app doesn't start another.
@@ -24,6 +26,10 @@
 - A mistake on a repeated word is given a likely cause in the report, but changes no progress.
 - A sound that has only been read in one word needs four sittings for mastery, and not two.
 - At the handover, a streak counts as up to three right readings, in one sitting, of no known word.
+  A streak that a mistake has ended counts as no sitting.
+- Due sounds are reviewed longest overdue first, and ties go in the order that the child met them.
+  Under the new rules, a sound that has only been met in misread words, and was never blamed, is due
+  ahead of all the others.
 - Under both rules, a sitting drills up to four due sounds and two for the first locked story, with up
   to three words each, taken from that story and the open ones. Then the child reads the open story
   that has waited longest. Stories open after the sitting, and may open out of order.

@@ -41,16 +41,43 @@ The learners are a made-up model, so these figures show how the rules behave, an
 about real children. The new rules can still open a story too early, as they do for Dev.
 
 ## What's proved
-- The handover opens exactly the stories that the old tutor reports as open, and the new rules never
-  lock one. Getting that list from Python is only tested.
-- The new rules offer a locked story exactly when its words have no more unmastered sounds than are
-  allowed.
-- Trying a word again in the same sitting changes nothing. However often one word is tried in a
-  sitting, that alone masters no sound, and no old streak is taken for mastery.
-- A mistake is put down to the misread word's least trusted sound, and no other sound loses its mastery.
+These are about the new rules, and hold whatever Python answers. They cover runs that finish, and
+don't rule out a crash.
+
+- **No story is taken away.** The new rules start with exactly the stories that the old tutor exports
+  as open, and never lock one, so all are still open at the end of the course. That Python exports
+  every open story is only tested.
+- **A story opens when the child is ready.** At the end of each day under the new rules, a locked story
+  opens exactly when its words have no more unmastered sounds than `--allow` gives. Which sounds are in
+  a word, and that enough right reading does lead to mastery, are only tested.
+- **Repeating isn't enough.** src/repeating.stet states this for any sitting, after any earlier reading:
+  - Trying a word again in the same sitting changes no progress, whatever was tried in between.
+  - One word, however often it's tried in a sitting and among whatever other words, masters a sound
+    only if the child had already read that sound correctly under the new rules, and reached 80%
+    confidence. Then the first try may finish the job.
+  - No number of words masters a sound without a right reading in an earlier sitting.
+  - An old streak, however long, is never taken for mastery or for reading under the new rules. It
+    counts as one sitting, and a broken one as none. Repeats under the old tutor do add to its head
+    start in confidence, whose size is only tested. So is that "Cat!" and "cat" are one word.
+- **A mistake is put down to one sound,** the misread word's least trusted, and no other sound loses
+  its mastery. That the report names this same sound is only tested.
+- **Reviews are in order.** The lesson plan is given exactly the sounds whose review date has come,
+  longest overdue first. Setting those dates is only tested.
+- **The simulation follows the command line.** It runs each day once, and switches after the day that's
+  asked for. Each try reaches the new rules once, in that day's sitting, with a careless slip as a
+  mistake.
 
 ## What's only tested
-The Python module, reading a file of stories, the confidence figures, review dates, lesson plans, the
-simulation that calls the rules, and the reports. So is how often the blame is right: in the default
-run that's 57% of the mistakes that a sound caused, where a random pick would get 36%. Python's answers
-are checked against their types at run time.
+- The Python tutor's streaks, review dates, unlocking and export, and the new rules' confidence figures
+  and review dates, are compared with plain versions (src/plain_*.tests) on generated reading.
+- A whole run is compared with a plain simulation: its drills, stories, mistakes, opening days and which
+  were too early. The two share the invented learners and the lesson plan.
+- Those two parts, the word breakdown, reading a file of stories and the reports are tested by examples.
+- src/expected/ keeps one whole report of each kind, including the figures above. These show a change,
+  but are the program's own output.
+- In the default run the blame is right for 57% of the mistakes that a sound caused, where a random
+  pick would get 36%.
+
+## What's checked at run time
+Python's answers are checked against their types, and the new rules refuse a try that's dated before
+the latest one.
