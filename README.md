@@ -57,12 +57,12 @@ don't rule out a crash.
     confidence. Then the first try may finish the job.
   - No number of words masters a sound without a right reading in an earlier sitting.
   - An old streak, however long, is never taken for mastery or for reading under the new rules. It
-    counts as one sitting, and a broken one as none. Repeats under the old tutor do add to its head
-    start in confidence, whose size is only tested. So is that "Cat!" and "cat" are one word.
+    counts as one sitting at most. Repeats under the old tutor do add to its head start in
+    confidence, whose size is only tested. So is that "Cat!" and "cat" are one word.
 - **A mistake is put down to one sound,** the misread word's least trusted, and no other sound loses
   its mastery. That the report names this same sound is only tested.
-- **Reviews are in order.** The lesson plan is given exactly the sounds whose review date has come,
-  longest overdue first. Setting those dates is only tested.
+- **Reviews are in order.** The tutor lists as due exactly the sounds whose review date has come,
+  longest overdue first. Setting those dates, and making a lesson from the list, are only tested.
 - **The simulation follows the command line.** It runs each day once, and switches after the day that's
   asked for. Each try reaches the new rules once, in that day's sitting, with a careless slip as a
   mistake.
