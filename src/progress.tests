@@ -57,6 +57,14 @@ test "the unfamiliar sound is blamed, and only it comes up for review" {
   expect progress.due_sounds(6) == [] and progress.due_sounds(7) == ["s", "sh"]
 }
 
+test "a sound that's first met in a misread word is due tomorrow, behind the overdue ones" {
+  var progress = Progress.new()
+  progress.read_all("mud", 1)
+  progress.record(word_of("splat"), false, 9)
+  expect progress.due_sounds(9) == ["m", "u", "d"]
+  expect progress.due_sounds(10) == ["m", "u", "d", "s", "p", "l", "a", "t"]
+}
+
 test "a forgotten sound is found from what the misread words share" {
   var progress = fluent_in("sat sit tap tip pat pit nap nip")
   for word in OldTutor.break_into_words("sat sit tap tip pat pit nap nip pin pan tin tan") {
