@@ -71,6 +71,14 @@ spec fn gains_nothing(before: Progress, after: Progress, sound: Str, day: Int) -
     and after.has_counted(sound, day) == before.has_counted(sound, day)
 }
 
+// It's none until the child has met the sound.
+spec fn Progress.review_day(self, sound: Str) -> Size? { @skills.get(sound)?.review_day }
+
+spec fn schedules_ahead(before: Progress, after: Progress, sound: Str, day: Int) -> Bool {
+  after.review_day(sound) == before.review_day(sound)
+    or (after.review_day(sound) is some(next) and day < next <= day + 16)
+}
+
 fn Progress.confidence(self, sound: Str) -> Confidence {
   @skills.get(sound)?.confidence else Skill.new().confidence
 }
@@ -135,6 +143,9 @@ pub fn Progress.record(edit self, word: Word, is_right: Bool, day: Day) {
     }
   }
 
+  // No review is dropped, backdated or put off for more than 16 days.
+  claim every sound: Sound { schedules_ahead(old self, self, sound, day) }
+
   if @is_repeat(word, day) { return }
   if is_right { @credit(word, day) } else { @share_blame(word, day) }
   if day > @today { @words_today.clear() }
@@ -168,8 +179,11 @@ fn Progress.credit(edit self, word: Word, day: Day) {
     }
   }
 
+  claim every sound: Sound { schedules_ahead(old self, self, sound, day) }
+
   sounds = Set.of(word.sounds)
   for credited in sounds {
+    invariant every sound: Sound { schedules_ahead(old self, self, sound, day) }
     invariant every sound in sounds {
       _rest.has(sound) or counts_sitting_once(old self, self, sound, day)
     }
@@ -198,6 +212,7 @@ fn Progress.share_blame(edit self, word: Word, day: Day) {
   }
 
   claim every sound: Sound { gains_nothing(old self, self, sound, day) }
+  claim every sound: Sound { schedules_ahead(old self, self, sound, day) }
 
   cause = @likely_cause(word)
   suspects = Set.of(word.sounds).into_list()
