@@ -28,8 +28,7 @@
 - At the handover, a streak counts as up to three right readings, in one sitting, of no known word.
   A streak that a mistake has ended counts as no sitting.
 - Due sounds are reviewed longest overdue first, and ties go in the order that the child met them.
-  Under the new rules, a sound that has only been met in misread words, and was never blamed, is due
-  ahead of all the others.
+  A sound is first due on the day after it's met, even in a misread word where it wasn't blamed.
 - Under both rules, a sitting drills up to four due sounds and two for the first locked story, with up
   to three words each, taken from that story and the open ones. Then the child reads the open story
   that has waited longest. Stories open after the sitting, and may open out of order.

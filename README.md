@@ -32,13 +32,13 @@ stories that she can't read yet. Eli makes careless slips, so they hold him back
     Learner  Rules     at switch   at end  early  Drills  needed  Misread
     cleo     old               8        9      9     327     54%      11%
              switched          8        8      8     330     56%      11%
-             new               4        7      0     302     52%       8%
+             new               4        8      2     307     52%       8%
     eli      old               3        4      1     314     15%      21%
              switched          3        8      1     321     24%      26%
-             new               5        8      0     325     30%      27%
+             new               6        8      0     325     30%      27%
 
 The learners are a made-up model, so these figures show how the rules behave, and aren't evidence
-about real children. The new rules can still open a story too early, as they do for Dev.
+about real children. The new rules can still open a story too early, as they do here for Cleo.
 
 ## What's proved
 These are about the new rules, and hold whatever Python answers. They cover runs that finish, and
@@ -75,7 +75,7 @@ don't rule out a crash.
 - Those two parts, the word breakdown, reading a file of stories and the reports are tested by examples.
 - src/expected/ keeps one whole report of each kind, including the figures above. These show a change,
   but are the program's own output.
-- In the default run the blame is right for 57% of the mistakes that a sound caused, where a random
+- In the default run the blame is right for 56% of the mistakes that a sound caused, where a random
   pick would get 36%.
 
 ## What's checked at run time

@@ -6,7 +6,7 @@ pub data PlainSkill {
   is_mastered: Bool = false,
   right_words: Set<Text> = Set(),
   right_days: Set<Int> = Set(),
-  review_day: Int = 0,
+  review_day: Int,
   reviewed_on: Set<Int> = Set(),
   doublings: Size = 0,
 }
@@ -47,7 +47,7 @@ pub fn PlainNewRules.record(edit self, word: Word, is_right: Bool, day: Int) {
   sounds = Set.of(word.sounds).keys()
   all_doubt = sounds.sum(sound => 1010 - @confidence_in(sound))
   for sound in sounds {
-    edit skill = @skills.get_or_insert(sound, PlainSkill {})
+    edit skill = @skills.get_or_insert(sound, PlainSkill { review_day: day + 1 })
     if is_right {
       skill.confidence += (1000 - skill.confidence) / 4
       skill.right_words.add(word.text)

@@ -2,7 +2,7 @@
 part repeating
 
 import ./old_tutor { Day, Record, Sound, Word }
-import ./skill { Confidence, Skill, doubt }
+import ./skill { Confidence, Skill, doubt, starting_confidence }
 
 pub type Progress {
   skills: Map<Sound, Skill> = Map(),
@@ -80,7 +80,7 @@ spec fn schedules_ahead(before: Progress, after: Progress, sound: Str, day: Int)
 }
 
 fn Progress.confidence(self, sound: Str) -> Confidence {
-  @skills.get(sound)?.confidence else Skill.new().confidence
+  @skills.get(sound)?.confidence else starting_confidence
 }
 
 // The longest overdue come first.
@@ -198,7 +198,7 @@ fn Progress.credit(edit self, word: Word, day: Day) {
       }
     }
 
-    @skills.get_or_insert(credited, Skill.new()).read_right(word.text, day)
+    @skills.get_or_insert(credited, Skill.first_met(day)).read_right(word.text, day)
   }
 }
 
@@ -223,8 +223,8 @@ fn Progress.share_blame(edit self, word: Word, day: Day) {
         and @is_mastered(sound) == (old self).is_mastered(sound)
     }
 
-    @skills.get_or_insert(suspect, Skill.new()).suspect(word_doubt)
+    @skills.get_or_insert(suspect, Skill.first_met(day)).suspect(word_doubt)
   }
 
-  @skills.get_or_insert(cause, Skill.new()).blame(day)
+  @skills.get_or_insert(cause, Skill.first_met(day)).blame(day)
 }

@@ -4,30 +4,35 @@ import ./old_tutor { Day, SoundRecord }
 // The estimated chance that the child reads the sound correctly, in thousandths.
 pub type Confidence = Int where 0 <= it <= 1000
 
+pub const starting_confidence = 400
+
 // Mastery takes more confidence to gain than to keep, so one slip doesn't undo it.
 const confidence_to_master = 850
 const confidence_to_keep = 700
 const longest_gap = 16
 const longest_carried_streak = 3
 
+// The days from one review to the next.
+type Gap = Int where 1 <= it <= longest_gap
+
 // The words that the sound has been read correctly in.
 pub type Words = no_word | one_word(Text) | several
 
 pub type Skill {
-  pub readonly confidence: Confidence = 400,
+  pub readonly confidence: Confidence = starting_confidence,
   pub readonly is_mastered: Bool = false,
   pub readonly words: Words = :no_word,
   pub readonly sittings: Size = 0,  // how many had a correct reading
   pub readonly last_right_day: Day = 0,
-  pub readonly review_day: Size = 0,
+  pub readonly review_day: Size,
   scheduled_on: Day = 0,
-  gap: Size = 1,
+  gap: Gap = 1,
 }
   // Mastery never rests on a single sitting.
   claim if @is_mastered { @sittings >= 2 }
   claim if @words is :no_word { @sittings <= 1 }
 
-pub fn Skill.new() -> Skill { Skill {} }
+pub fn Skill.first_met(day: Day) -> Skill { Skill { review_day: day + 1 } }
 
 fn raised(confidence: Confidence) -> Confidence { confidence + (1000 - confidence) / 4 }
 
@@ -36,7 +41,7 @@ pub fn Skill.carried_over(record: SoundRecord, day: Day) -> Skill {
   claim result.words is :no_word and result.review_day == record.review_day
   claim result.sittings == if record.streak == 0 { 0 } else { 1 }
 
-  var confidence = Skill.new().confidence
+  var confidence: Confidence = starting_confidence
   for _ in 0..min(record.streak, longest_carried_streak) { confidence = raised(confidence) }
   Skill {
     confidence,
@@ -53,7 +58,7 @@ fn Skill.has_earned_mastery(self) -> Bool {
   @confidence >= confidence_to_master and @sittings >= sittings_needed
 }
 
-fn Skill.schedule(edit self, day: Day, gap: Size) {
+fn Skill.schedule(edit self, day: Day, gap: Gap) {
   @scheduled_on = day
   @gap = gap
   @review_day = day + gap

@@ -1,5 +1,5 @@
 fn after(readings: [(Str, Day)]) -> Skill {
-  var skill = Skill.new()
+  var skill = Skill.first_met(1)
   for (word, day) in readings { skill.read_right(word, day) }
   skill
 }
@@ -41,7 +41,7 @@ test "reading on the day of the handover keeps the old review date" {
 
 test "mastery is gained at exactly 85%, and kept at exactly 70%" {
   short_by = each(0, 1)
-  var rising = Skill { confidence: 800 - short_by, words: :several, sittings: 2 }
+  var rising = Skill { confidence: 800 - short_by, words: :several, sittings: 2, review_day: 3 }
   rising.read_right("sat", 3)
   expect rising.confidence == 850 - short_by and rising.is_mastered == (short_by == 0)
 
