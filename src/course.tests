@@ -13,6 +13,15 @@ test "a damaged course is refused" {
   expect parse("# One\n3 cats") fails old_tutor.Unreadable { word: "3" }
 }
 
+test "a title may be indented with any kind of space" {
+  stories = parse("# One\nPat sat.\n{each(" ", "\t", "\u{a0}", "\u{3000}")}# Two\nShip.")
+  expect stories.map(story => story.title) == ["One", "Two"]
+}
+
+test "a title that has run into the line before it is refused" {
+  expect parse("# One\nPat sat.{each("", " ", "\r")}# Two\nShip.") fails _
+}
+
 test "the built-in course teaches all 39 sounds, a few in each story" {
   var taught = Set<Sound>()
   for story in built_in() {
