@@ -22,6 +22,29 @@ test "a title that has run into the line before it is refused" {
   expect parse("# One\nPat sat.{each("", " ", "\r")}# Two\nShip.") fails _
 }
 
+table Spacing     | text: Str {
+  space           | " "
+  no_break_space  | "\u{a0}"
+  newline         | "\n"
+  carriage_return | "\r"
+  line_separator  | "\u{2028}"
+}
+
+test "however stories are joined, all are kept or the course is refused" (
+  joints: List<List<Spacing>>,
+) {
+  var text = "# Pat\nPat sat."
+  for joint in joints {
+    text.add(joint.map(spacing => spacing.text).join("") + "# Pat\nPat sat.")
+  }
+
+  if joints.all(joint => joint.has(:newline)) {
+    expect parse(text).map(story => story.words.size) == List.filled(joints.size + 1, 2)
+  } else {
+    expect parse(text) fails _
+  }
+}
+
 test "the built-in course teaches all 39 sounds, a few in each story" {
   var taught = Set<Sound>()
   for story in built_in() {
