@@ -33,7 +33,7 @@
   to three words each, taken from that story and the open ones. Then the child reads the open story
   that has waited longest. Stories open after the sitting, and may open out of order.
 - Capitals, apostrophes and punctuation are ignored. A word with anything else but a to z is refused.
-  Titles aren't sounded out.
+  Titles aren't sounded out. A `#` in a story's text is refused, since it may be a run-in title.
 - The breakdown goes by spelling and a short list of tricky words, so "is" ends in s, and "snow" has
   the sound in "cow".
 - The exit code is 2 for a wrong command line, and 1 for a word or a file that can't be read.

@@ -1,4 +1,5 @@
 // The stories in teaching order, broken into words and sounds by the old tutor.
+import unicode
 import ./old_tutor { OldTutor, Sound, Word }
 
 const built_in_bytes: [u8] = embed "stories.txt"
@@ -20,13 +21,18 @@ pub fn Story.add(edit self, word: Word) {
   @words.push(word)
 }
 
-pub type Problem = no_stories | no_title(line_number: Int) | no_words(title: Text)
+pub type Problem =
+  | no_stories
+  | no_title(line_number: Int)
+  | misplaced_title(line_number: Int)
+  | no_words(title: Text)
 
 pub Problem is Shown {
   fn text(self) -> LogLine {
     match self {
       :no_stories => "there are no stories"
       :no_title(line_number) => "line {line_number}: a story has to start with # and its title"
+      :misplaced_title(line_number) => "line {line_number}: a # title needs a line of its own"
       :no_words(title) => "the story {title} has no words"
     }
   }
@@ -41,11 +47,14 @@ pub fn parse(text: Str) -> List<Story> {
   var stories = List<Story>()
   for index, line in text.trim_prefix("\u{feff}").lines() {
     if line.is_blank() { continue }
-    if line.trim().strip_prefix("#") is some(title) {
+    if unicode.trim(line).strip_prefix("#") is some(title) {
       if title.is_blank() { fail Problem.no_title(index + 1) }
-      stories.push(Story.new(title.trim()))
+      stories.push(Story.new(unicode.trim(title)))
     } else {
       edit story = stories.last() else fail Problem.no_title(index + 1)
+
+      // The old tutor would drop it as punctuation, and two stories would become one.
+      if line.has('#') { fail Problem.misplaced_title(index + 1) }
       for word in OldTutor.break_into_words(line) { story.add(word) }
     }
   }

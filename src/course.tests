@@ -19,7 +19,7 @@ test "a title may be indented with any kind of space" {
 }
 
 test "a title that has run into the line before it is refused" {
-  expect parse("# One\nPat sat.{each("", " ", "\r")}# Two\nShip.") fails _
+  expect parse("# One\nPat sat.{each("", " ", "\r")}# Two\nShip.") fails Problem.misplaced_title(2)
 }
 
 table Spacing     | text: Str {
@@ -41,7 +41,7 @@ test "however stories are joined, all are kept or the course is refused" (
   if joints.all(joint => joint.has(:newline)) {
     expect parse(text).map(story => story.words.size) == List.filled(joints.size + 1, 2)
   } else {
-    expect parse(text) fails _
+    expect parse(text) fails Problem.misplaced_title(_)
   }
 }
 
