@@ -79,6 +79,12 @@ spec fn schedules_ahead(before: Progress, after: Progress, sound: Str, day: Int)
     or (after.review_day(sound) is some(next) and day < next <= day + 16)
 }
 
+// The sound is due tomorrow, and keeps its mastery only if it's still at 70%.
+spec fn is_blamed(before: Progress, after: Progress, sound: Str, day: Int) -> Bool {
+  after.review_day(sound) == day + 1
+    and after.is_mastered(sound) == (before.is_mastered(sound) and after.confidence(sound) >= 700)
+}
+
 fn Progress.confidence(self, sound: Str) -> Confidence {
   @skills.get(sound)?.confidence else starting_confidence
 }
@@ -113,9 +119,14 @@ fn Progress.is_repeat(self, word: Word, day: Day) -> Bool {
 pub fn Progress.record(edit self, word: Word, is_right: Bool, day: Day) {
   require day >= @today
 
+  // The repeats are exactly the words that have been tried in this sitting.
   claim @today == day and @words_today.has(word.text)
   claim if day == old @today {
     every earlier in old @words_today { @words_today.has(earlier) }
+  }
+
+  claim every tried in @words_today {
+    tried == word.text or (day == old @today and (old @words_today).has(tried))
   }
 
   claim if day == old @today and (old @words_today).has(word.text) { identical(self, old self) }
@@ -132,6 +143,11 @@ pub fn Progress.record(edit self, word: Word, is_right: Bool, day: Day) {
     if (old self).is_mastered(sound) and not @is_mastered(sound) {
       not is_right and sound == (old self).likely_cause(word)
     }
+  }
+
+  // No mistake on a first try is overlooked.
+  claim if not is_right and not (old self).is_repeat(word, day) {
+    is_blamed(old self, self, (old self).likely_cause(word), day)
   }
 
   // Only a right first try helps a sound, and a sitting is counted once however many there are.
@@ -213,6 +229,7 @@ fn Progress.share_blame(edit self, word: Word, day: Day) {
 
   claim every sound: Sound { gains_nothing(old self, self, sound, day) }
   claim every sound: Sound { schedules_ahead(old self, self, sound, day) }
+  claim is_blamed(old self, self, (old self).likely_cause(word), day)
 
   cause = @likely_cause(word)
   suspects = Set.of(word.sounds).into_list()
