@@ -24,6 +24,13 @@ pub fn Progress.carried_over(record: Record, day: Day) -> Progress {
     result.sittings(sound) <= if result.has_counted(sound, day) { 1 } else { 0 }
   }
 
+  // No sound gets a sitting from another's streak, or from one that a mistake has ended.
+  claim every sound: Sound {
+    if result.sittings(sound) > 0 {
+      record.sounds.any(entry => entry.sound == sound and entry.streak > 0)
+    }
+  }
+
   var skills = Map<Sound, Skill>()
   for entry in record.sounds { skills[entry.sound] = Skill.carried_over(entry, day) }
 

@@ -137,6 +137,10 @@ fn Trial.pass_day(edit self, day: Day, track: Track) {
 fn Trial.sit(edit self, day: Day) {
   claim @tutor.opened_by_new_rules() == (old @tutor).opened_by_new_rules()
 
+  // The child is never given a locked story to read.
+  claim @diary.sittings.last() is some(latest)
+    and if latest.story is some(position) { @diary.open_stories.has(position) }
+
   var sitting = Sitting { day }
   for drill in lesson.plan(@bank, @tutor.advice(day), @stories.get(@first_locked), day) {
     invariant @tutor.opened_by_new_rules() == (old @tutor).opened_by_new_rules()
