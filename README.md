@@ -9,7 +9,7 @@ under the new ones, and switching midway), and compares the stories and practice
 | What counts | Every try | The first try at each word in a sitting |
 | Mastery | Five right in a row | 85% confidence, over at least two sittings |
 | A mistake | Ends the streak of every sound in the word | Is put down to the word's least trusted sound |
-| Review | By the streak, up to 7 days apart | Daily until mastered or after blame, then doubling up to 16 days |
+| Review | By the streak, up to 7 days apart | Due daily until mastered or after blame, then doubling up to 16 days |
 
 ## Running it
 Build it with `stet build`, which needs Python 3.11 or later and a C compiler. Keep tmp/main.foreign
@@ -47,9 +47,10 @@ don't rule out a crash.
 - **No story is taken away.** The new rules start with exactly the stories that the old tutor exports
   as open, and never lock one, so all are still open at the end of the course. That Python exports
   every open story is only tested.
-- **A story opens when the child is ready.** At the end of each day under the new rules, a locked story
-  opens exactly when its words have no more unmastered sounds than `--allow` gives. Which sounds are in
-  a word, and that enough right reading does lead to mastery, are only tested.
+- **A story opens by the allowance.** At the end of each day under the new rules, a locked story
+  opens exactly when its words have no more unmastered sounds than `--allow` gives. The story that's
+  chosen for a sitting is an open one. Which sounds are in a word, and that enough right reading does
+  lead to mastery, are only tested.
 - **Repeating isn't enough.** src/repeating.stet states this for any sitting, after any earlier reading:
   - Trying a word again in the same sitting changes no progress, whatever was tried in between.
   - One word, however often it's tried in a sitting and among whatever other words, masters a sound
@@ -60,9 +61,11 @@ don't rule out a crash.
     counts as one sitting at most. Repeats under the old tutor do add to its head start in
     confidence, whose size is only tested. So is that "Cat!" and "cat" are one word.
 - **A mistake is put down to one sound,** the misread word's least trusted, and no other sound loses
-  its mastery. That the report names this same sound is only tested.
+  its mastery. After a first try, that sound is due the next day, and loses its mastery if it's below
+  70%. How far confidence falls, and that the report names this same sound, are only tested.
 - **Reviews are in order.** The tutor lists as due exactly the sounds whose review date has come,
-  longest overdue first. Setting those dates, and making a lesson from the list, are only tested.
+  longest overdue first. Any date that a try sets is 1 to 16 days ahead. The doubling, and making a
+  lesson from the list, are only tested. A due sound isn't sure of a drill (see NOTES.md).
 - **The simulation follows the command line.** It runs each day once, and switches after the day that's
   asked for. Each try reaches the new rules once, in that day's sitting, with a careless slip as a
   mistake.
