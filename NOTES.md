@@ -5,22 +5,6 @@
   review tomorrow, behind all that's overdue, and a sitting has only four reviews. In the default run,
   Cleo's g is blamed in five sittings without a drill, and with `--allow 39` Dev's d is in 23. The
   alternative is to keep a review due until the sound has been drilled.
-- **Should mastery lapse without blame?** Today it doesn't (rule 4). A sound that's always misread beside
-  a weaker one stays mastered however low its confidence falls, and helps to open stories. About one
-  opening in 75 relies on a sound below 70%. The alternative is to drop any sound that falls below 70%.
-- **Should the breakdown know contractions?** The spec says to keep it, so "he's" is h e s, and "we'll"
-  is the same word as "well". A story can then open with a real sound uncounted. The built-in stories
-  have none. The alternative is to list them as tricky words.
-- **Should an old streak count as mastery after the handover?** The old tutor doesn't record which
-  words made a streak, so it may be one word repeated in one sitting. Decided: no. It gives a head
-  start, and the child confirms the sound by reading. New stories can pause for a few days meanwhile.
-  Old repeats do add to that head start: after a streak of three, two right words confirm a sound, and
-  after a streak of one it takes four. The alternative is to count any streak as one reading.
-- **Can a repeated word finish a sound's mastery?** The spec only says that it can't "by itself".
-  Decided: its first try counts like any other, so it can finish what earlier reading nearly did.
-- **How many unmastered sounds are allowed?** The spec gives no number. Decided: 2, or `--allow N`.
-  A story that was already open stays open even if it has more.
-- **What is a sitting?** Decided: all of one day's reading, so reopening the app doesn't start another.
 
 ## Rules that must always hold
 1. The handover never locks a story that my child had open, and nothing locks it later.
@@ -31,15 +15,21 @@
 5. A story that my child is ready for isn't held back.
 
 ## Other rules
+- The allowance is 2 unmastered sounds, or `--allow N`. A story that was already open stays open even
+  if it has more.
+- A sitting is all of one day's reading, so reopening the app doesn't start another.
 - Old reviews are daily until a streak of 5, then 2 days apart, 4 from a streak of 7, and 7 from 10.
 - New confidence in a sound starts at 40%, and a right reading closes a quarter of the gap to 100%.
 - In a mistake, each sound loses up to a quarter of its confidence, by its share of the doubt. A tie
   for the blame goes to the first sound. The blamed sound loses its mastery only if it's below 70%.
+- Mastery doesn't lapse without blame (rule 4), however low the sound's confidence falls.
+- A word's first try may finish a mastery that earlier reading nearly earned, even if it's then repeated.
 - A mistake on a repeated word is given a likely cause in the report, but changes no progress.
 - A sound that has only been read in one word needs four sittings for mastery, and not two.
-- At the handover, a streak counts as up to three right readings, in one sitting, of no known word.
-  A streak that a mistake has ended counts as no sitting. Old review dates are kept, so a sound's first
-  review can be up to 7 days off, though it isn't yet mastered.
+- An old streak is a head start, and never mastery. It counts as up to three right readings, in one
+  sitting, of no known word, even if it came from repeats. One that a mistake has ended counts as no sitting.
+- The handover keeps old review dates, so a sound's first review can be up to 7 days off, though it
+  isn't yet mastered.
 - Due sounds are reviewed longest overdue first, and ties go in the order that the child met them.
   A sound is first due on the day after it's met, even in a misread word where it wasn't blamed.
 - Under both rules, a sitting drills up to four due sounds and two for the first locked story, with up
@@ -48,7 +38,7 @@
 - Capitals, apostrophes and punctuation are ignored. A word with anything else but a to z is refused.
   Titles aren't sounded out. A `#` in a story's text is refused, since it may be a run-in title.
 - The breakdown goes by spelling and a short list of tricky words, so "is" ends in s, and "snow" has
-  the sound in "cow".
+  the sound in "cow". It knows no contractions, so "he's" is h e s, and "we'll" is the same word as "well".
 - The blame score pools the new track's mistakes with the switched track's after the switch.
 - The exit code is 2 for a wrong command line, and 1 for a word or a file that can't be read, or output
   that can't be written.

@@ -25,6 +25,11 @@ Fourteen stories are built in. To use your own, start each with `#` and its titl
     printf '# Pat\nPat sat.\n# Ship\nPat is in a ship.\n' > tmp/mine.txt
     tmp/main compare --stories tmp/mine.txt
 
+The word breakdown goes by spelling, so it gets words such as "he's", "we'll" and "house" wrong, and a
+story can then open early or late. `sounds` shows how a word will be taken:
+
+    tmp/main sounds "he's" "we'll" house   # hes: h e s, well: w e l, and house: h ow s e
+
 Here is part of `compare`'s report. Cleo repeats every practice word, so the old rules give her
 stories that she can't read yet. Eli makes careless slips, so they hold him back.
 
