@@ -111,3 +111,9 @@ test "the sound that's blamed most for Dev's mistakes is one that he finds hard"
 
   expect blames.keys().max_by(sound => blames[sound]) is some("b" | "d" | "e" | "th")
 }
+
+test "Dev's d is drilled, though it's blamed on most days" {
+  plan = Plan { days: 60, switch_day: 30, allowance: 39, seed: 1 }
+  sittings = run(course.built_in(), plan, :dev, :switched).sittings
+  expect sittings[30..].any(sitting => sitting.practice.any(practice => practice.sound == "d"))
+}
