@@ -117,3 +117,28 @@ test "Dev's d is drilled, though it's blamed on most days" {
   sittings = run(course.built_in(), plan, :dev, :switched).sittings
   expect sittings[30..].any(sitting => sitting.practice.any(practice => practice.sound == "d"))
 }
+
+// A larger allowance opens more stories, and so more sounds compete for the reviews.
+type AnyAllowance = Int where 0 <= it <= 39
+
+test "a sound that's blamed for a first try is drilled within the next ten sittings" (
+  profile: Profile,
+  switch_day: SwitchDay,
+  allowance: AnyAllowance,
+  seed: Int,
+) {
+  set_time_limit(120s)
+  plan = Plan { days: 50, switch_day, allowance, seed }
+  sittings = run(course.built_in(), plan, profile, :switched).sittings
+  for at in 0..sittings.size - 10 {
+    practice = sittings[at + 1..at + 11].flat_map(sitting => sitting.practice)
+    drilled = Set.of(practice.map(drill => drill.sound))
+
+    // A sound can only cause a learner's mistake on a first try.
+    for mistake in sittings[at].mistakes {
+      if mistake.blamed is some(sound) and not mistake.causes.is_empty() {
+        expect drilled.has(sound)
+      }
+    }
+  }
+}
