@@ -1,10 +1,7 @@
 # Notes
 
 ## Open questions
-- **Should a sound that keeps being blamed be sure of a drill?** Today it isn't. Each blame dates its
-  review tomorrow, behind all that's overdue, and a sitting has only four reviews. In the default run,
-  Cleo's g is blamed in five sittings without a drill, and with `--allow 39` Dev's d is in 23. The
-  alternative is to keep a review due until the sound has been drilled.
+None.
 
 ## Rules that must always hold
 1. The handover never locks a story that my child had open, and nothing locks it later.
@@ -13,6 +10,9 @@
    was done under the old tutor.
 4. A mistake is put down to one sound of the misread word, and costs no other sound its mastery.
 5. A story that my child is ready for isn't held back.
+6. Under the new rules, a sound that's blamed for a first try is drilled within my child's next ten
+   sittings, whatever is read meanwhile. There are 39 sounds, and four reviews a sitting.
+7. Waiting for a drill, or being chosen for one, never changes a sound's confidence or mastery by itself.
 
 ## Other rules
 - The allowance is 2 unmastered sounds, or `--allow N`. A story that was already open stays open even
@@ -32,6 +32,12 @@
   isn't yet mastered.
 - Due sounds are reviewed longest overdue first, and ties go in the order that the child met them.
   A sound is first due on the day after it's met, even in a misread word where it wasn't blamed.
+- A sound that's blamed for a first try is due the next day, and then waits for a drill. While it waits,
+  neither another blame nor a right reading changes its review date or the gap between its reviews. No
+  sound is waiting at the handover.
+- A sitting's drills are chosen before any word is read. Being chosen, for either reason below, ends a
+  sound's wait, and if it was due, moves its review to the next day. The sitting's reading then sets its
+  date as usual: a mastered sound that's read right doubles its gap, and blame starts a new wait.
 - Under both rules, a sitting drills up to four due sounds and two for the first locked story, with up
   to three words each, taken from that story and the open ones. Then the child reads the open story
   that has waited longest. Stories open after the sitting, and may open out of order.

@@ -9,7 +9,7 @@ under the new ones, and switching midway), and compares the stories and practice
 | What counts | Every try | The first try at each word in a sitting |
 | Mastery | Five right in a row | 85% confidence, over at least two sittings |
 | A mistake | Ends the streak of every sound in the word | Is put down to the word's least trusted sound |
-| Review | By the streak, up to 7 days apart | Due daily until mastered or after blame, then doubling up to 16 days |
+| Review | By the streak, up to 7 days apart | Due daily until mastered, then doubling up to 16 days. A blamed sound stays due until it's drilled |
 
 ## Running it
 Build it with `stet build`, which needs Python 3.11 or later and a C compiler. Keep tmp/main.foreign
@@ -36,11 +36,11 @@ stories that she can't read yet. Eli makes careless slips, so they hold him back
                          Stories  Stories    Too          Drills
     Learner  Rules     at switch   at end  early  Drills  needed  Misread
     cleo     old               8        9      9     327     54%      11%
-             switched          8        8      8     330     56%      11%
-             new               4        8      2     307     52%       8%
+             switched          8        8      8     330     58%      11%
+             new               4        8      2     310     55%       8%
     eli      old               3        4      1     314     15%      21%
-             switched          3        8      1     321     24%      26%
-             new               6        8      0     325     30%      27%
+             switched          3        8      2     322     27%      25%
+             new               5        8      0     327     28%      27%
 
 The learners are a made-up model, so these figures show how the rules behave, and aren't evidence
 about real children. The new rules can still open a story too early, as they do here for Cleo.
@@ -66,11 +66,13 @@ don't rule out a crash.
     counts as one sitting at most. Repeats under the old tutor do add to its head start in
     confidence, whose size is only tested. So is that "Cat!" and "cat" are one word.
 - **A mistake is put down to one sound,** the misread word's least trusted, and no other sound loses
-  its mastery. After a first try, that sound is due the next day, and loses its mastery if it's below
+  its mastery. After a first try, that sound waits for a drill, and loses its mastery if it's below
   70%. How far confidence falls, and that the report names this same sound, are only tested.
 - **Reviews are in order.** The tutor lists as due exactly the sounds whose review date has come,
   longest overdue first. Any date that a try sets is 1 to 16 days ahead. The doubling, and making a
-  lesson from the list, are only tested. A due sound isn't sure of a drill (see NOTES.md).
+  lesson from the list, are only tested.
+- **A blamed sound keeps its place.** It's due on the day after its wait begins, and no reading ends
+  the wait, or changes its review date or gap.
 - **The simulation follows the command line.** It runs each day once, and switches after the day that's
   asked for. Each try reaches the new rules once, in that day's sitting, with a careless slip as a
   mistake.
@@ -83,7 +85,7 @@ don't rule out a crash.
 - Those two parts, the word breakdown, reading a file of stories and the reports are tested by examples.
 - src/expected/ keeps one whole report of each kind, including the figures above. These show a change,
   but are the program's own output.
-- In the default run the blame is right for 56% of the mistakes that a sound caused, where a random
+- In the default run the blame is right for 57% of the mistakes that a sound caused, where a random
   pick would get 36%.
 
 ## What's checked at run time

@@ -78,9 +78,13 @@ test "the rules switch after the day that's asked for, or else halfway" {
 
 test "learner refuses an unknown name" { expect run("learner zed") == 2 and Stdout.out == "" }
 
-// These are the program's own output, kept to show any change. README.md quotes the first, so a
-// change that's meant belongs there too.
+// The owner gave these. README.md quotes the first, so a change that's meant belongs there too.
 const expected_comparison: [u8] = embed "expected/compare.txt"
+const expected_cleo: [u8] = embed "expected/cleo.txt"
+const expected_dev: [u8] = embed "expected/dev.txt"
+const expected_eli: [u8] = embed "expected/eli.txt"
+
+// This is the program's own output, kept to show any change.
 const expected_learner: [u8] = embed "expected/learner.txt"
 
 test "the default comparison is the one that README.md quotes" {
@@ -90,6 +94,25 @@ test "the default comparison is the one that README.md quotes" {
 test "a learner's whole report" {
   expect run("learner ada --days 14 --switch-after 4 --allow 1 --seed 7") == 0
   expect Stdout.out == expected_learner
+}
+
+test "Cleo's g is drilled while it keeps being blamed" {
+  expect run("learner cleo") == 0 and Stdout.out == expected_cleo
+}
+
+const mud_and_chips =
+  "# Mud\nA big red dog fell in the mud.\n# Chips\nSix ducks had fish and chips.\n"
+
+test "blamed sounds take turns when every story is open" {
+  Fs.files["mine"] = copy mud_and_chips.bytes
+  expect run("learner dev --stories mine --days 8 --switch-after 0 --allow 39") == 0
+  expect Stdout.out == expected_dev
+}
+
+test "a drill for a locked story ends a wait too" {
+  Fs.files["mine"] = copy mud_and_chips.bytes
+  expect run("learner eli --stories mine --days 20 --switch-after 4 --allow 6") == 0
+  expect Stdout.out == expected_eli
 }
 
 test "a course of no days has no mistakes to score" {

@@ -35,6 +35,10 @@ pub fn NewTutor.take_over(record: Record, day: Day) -> NewTutor {
   }
 }
 
+pub fn NewTutor.start_drills(edit self, sounds: [Sound], day: Day) {
+  @progress.start_drills(sounds, day)
+}
+
 pub fn NewTutor.record(edit self, word: Word, is_right: Bool, day: Day) {
   claim @open_stories == old @open_stories
   claim identical(@progress, (old @progress).after_try(word, is_right, day))

@@ -11,7 +11,11 @@ pub data PlainSkill {
   doublings: Size = 0,
 }
 
-pub data PlainNewRules { skills: Map<Sound, PlainSkill> = Map(), tried: Set<(Int, Text)> = Set() }
+pub data PlainNewRules {
+  skills: Map<Sound, PlainSkill> = Map(),
+  tried: Set<(Int, Text)> = Set(),
+  waiting: Set<Sound> = Set(),
+}
 
 pub fn PlainNewRules.take_over(sounds: [SoundRecord], day: Int) -> PlainNewRules {
   PlainNewRules {
@@ -55,7 +59,7 @@ pub fn PlainNewRules.record(edit self, word: Word, is_right: Bool, day: Int) {
       is_confirmed =
         skill.right_days.size >= 4 or (skill.right_days.size >= 2 and skill.right_words.size >= 2)
       if skill.confidence >= 850 and is_confirmed { skill.is_mastered = true }
-      if skill.reviewed_on.add(day) {
+      if not @waiting.has(sound) and skill.reviewed_on.add(day) {
         skill.doublings = if skill.is_mastered { skill.doublings + 1 } else { 0 }
         skill.review_day = day + [1, 2, 4, 8, 16][min(skill.doublings, 4)]
       }
@@ -63,10 +67,18 @@ pub fn PlainNewRules.record(edit self, word: Word, is_right: Bool, day: Int) {
       skill.confidence -= skill.confidence * (1010 - skill.confidence) / (4 * all_doubt)
       if sound != cause { continue }
       if skill.confidence < 700 { skill.is_mastered = false }
+      if not @waiting.add(sound) { continue }
       skill.reviewed_on.add(day)
       skill.doublings = 0
       skill.review_day = day + 1
     }
+  }
+}
+
+pub fn PlainNewRules.choose(edit self, chosen: [Sound], day: Int) {
+  @waiting = @waiting.difference(Set.of(chosen))
+  for sound in @due(day) {
+    if chosen.has(sound) { @skills[sound].review_day = day + 1 }
   }
 }
 

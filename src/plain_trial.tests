@@ -69,8 +69,11 @@ fn Child.sit(edit self, stories: [Story], day: Day) {
     if stories.get(@first_locked_after(earlier)) is some(story) { bank.add(story) }
   }
 
+  drills = lesson.plan(bank, @advice(day), stories.get(@first_locked_after(day - 1)), day)
+  if edit @new_rules is some(rules) { rules.choose(drills.map(drill => drill.sound), day) }
+
   var sitting = Sitting { day }
-  for drill in lesson.plan(bank, @advice(day), stories.get(@first_locked_after(day - 1)), day) {
+  for drill in drills {
     sitting.practice.push(Practice { sound: drill.sound, was_known: @learner.knows(drill.sound) })
     @learner.drill(drill.sound)
     for word in drill.words.flat_map(word => List.filled(@profile.tries, word)) {

@@ -2,7 +2,7 @@
 part repeating
 
 import ./old_tutor { Day, Record, Sound, Word }
-import ./skill { Confidence, Skill, doubt, starting_confidence }
+import ./skill { Confidence, Gap, Skill, doubt, starting_confidence }
 
 pub type Progress {
   skills: Map<Sound, Skill> = Map(),
@@ -86,9 +86,25 @@ spec fn schedules_ahead(before: Progress, after: Progress, sound: Str, day: Int)
     or (after.review_day(sound) is some(next) and day < next <= day + 16)
 }
 
-// The sound is due tomorrow, and keeps its mastery only if it's still at 70%.
+spec fn Progress.is_waiting(self, sound: Str) -> Bool {
+  @skills.get(sound) is some(known) and known.is_waiting
+}
+
+spec fn Progress.gap(self, sound: Str) -> Gap? { @skills.get(sound)?.gap }
+
+// A sound that was waiting for a drill still is, with the same review date and gap.
+spec fn keeps_place(before: Progress, after: Progress, sound: Str) -> Bool {
+  if before.is_waiting(sound) {
+    after.is_waiting(sound)
+      and after.review_day(sound) == before.review_day(sound)
+      and after.gap(sound) == before.gap(sound)
+  }
+}
+
+// A new wait is dated tomorrow, and the sound keeps its mastery only if it's still at 70%.
 spec fn is_blamed(before: Progress, after: Progress, sound: Str, day: Int) -> Bool {
-  after.review_day(sound) == day + 1
+  after.is_waiting(sound)
+    and (before.is_waiting(sound) or after.review_day(sound) == day + 1)
     and after.is_mastered(sound) == (before.is_mastered(sound) and after.confidence(sound) >= 700)
 }
 
@@ -108,6 +124,13 @@ pub fn Progress.due_sounds(self, day: Day) -> List<Sound> {
 
   due = @skills.keys().filter(sound => @skills[sound].review_day <= day)
   due.sorted_by(sound => @skills[sound].review_day)
+}
+
+// Takes all of a sitting's drills, before any word is read. A sound isn't met until it's read.
+pub fn Progress.start_drills(edit self, sounds: [Sound], day: Day) {
+  for drilled in sounds {
+    if edit @skills.get(drilled) is some(known) { known.start_drill(day) }
+  }
 }
 
 // The sound that most probably caused a mistake in this word.
@@ -169,6 +192,9 @@ pub fn Progress.record(edit self, word: Word, is_right: Bool, day: Day) {
   // No review is dropped, backdated or put off for more than 16 days.
   claim every sound: Sound { schedules_ahead(old self, self, sound, day) }
 
+  // No reading, right or wrong, costs a waiting sound its place.
+  claim every sound: Sound { keeps_place(old self, self, sound) }
+
   if @is_repeat(word, day) { return }
   if is_right { @credit(word, day) } else { @share_blame(word, day) }
   if day > @today { @words_today.clear() }
@@ -203,10 +229,12 @@ fn Progress.credit(edit self, word: Word, day: Day) {
   }
 
   claim every sound: Sound { schedules_ahead(old self, self, sound, day) }
+  claim every sound: Sound { keeps_place(old self, self, sound) }
 
   sounds = Set.of(word.sounds)
   for credited in sounds {
     invariant every sound: Sound { schedules_ahead(old self, self, sound, day) }
+    invariant every sound: Sound { keeps_place(old self, self, sound) }
     invariant every sound in sounds {
       _rest.has(sound) or counts_sitting_once(old self, self, sound, day)
     }
@@ -236,6 +264,7 @@ fn Progress.share_blame(edit self, word: Word, day: Day) {
 
   claim every sound: Sound { gains_nothing(old self, self, sound, day) }
   claim every sound: Sound { schedules_ahead(old self, self, sound, day) }
+  claim every sound: Sound { keeps_place(old self, self, sound) }
   claim is_blamed(old self, self, (old self).likely_cause(word), day)
 
   cause = @likely_cause(word)
@@ -245,6 +274,10 @@ fn Progress.share_blame(edit self, word: Word, day: Day) {
     invariant every sound: Sound {
       gains_nothing(old self, self, sound, day)
         and @is_mastered(sound) == (old self).is_mastered(sound)
+    }
+
+    invariant every sound: Sound {
+      keeps_place(old self, self, sound) and @is_waiting(sound) == (old self).is_waiting(sound)
     }
 
     @skills.get_or_insert(suspect, Skill.first_met(day)).suspect(word_doubt)

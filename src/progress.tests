@@ -65,6 +65,17 @@ test "a sound that's first met in a misread word is due tomorrow, behind the ove
   expect progress.due_sounds(10) == ["m", "u", "d", "s", "p", "l", "a", "t"]
 }
 
+test "a blamed sound keeps its place until it's drilled" {
+  var progress = Progress.new()
+  progress.record(word_of("at"), false, 1)
+  progress.read_all("mud", 2)
+  progress.record(word_of("a"), each(true, false), 3)
+  expect progress.due_sounds(4) == ["a", "t", "m", "u", "d"]
+  progress.start_drills(["a", "z"], 4)
+  expect progress.due_sounds(4) == ["t", "m", "u", "d"]
+  expect progress.due_sounds(5) == ["t", "m", "u", "d", "a"]
+}
+
 test "a forgotten sound is found from what the misread words share" {
   var progress = fluent_in("sat sit tap tip pat pit nap nip")
   for word in OldTutor.break_into_words("sat sit tap tip pat pit nap nip pin pan tin tan") {
@@ -98,8 +109,14 @@ test "progress agrees with the plain new rules, with or without a handover" (
     plain = PlainNewRules.take_over(earlier.sounds(), switch_day)
   }
 
+  all_sounds = Set.of(stories.flat_map(story => story.sounds.keys())).keys()
   for day in switch_day + 1..=20 {
     expect progress.due_sounds(day) == plain.due(day)
+
+    // Any sound may be drilled, whether it's due, not due or not yet met.
+    chosen = all_sounds.filter(_ => rng.chance(0.3))
+    progress.start_drills(chosen, day)
+    plain.choose(chosen, day)
     for attempt in samples.sitting(stories, edit rng) {
       expect progress.likely_cause(attempt.word) == plain.cause(attempt.word)
       progress.record(attempt.word, attempt.is_right, day)

@@ -13,7 +13,7 @@ const longest_gap = 16
 const longest_carried_streak = 3
 
 // The days from one review to the next.
-type Gap = Int where 1 <= it <= longest_gap
+pub type Gap = Int where 1 <= it <= longest_gap
 
 // The words that the sound has been read correctly in.
 pub type Words = no_word | one_word(Text) | several
@@ -25,8 +25,9 @@ pub type Skill {
   pub readonly sittings: Size = 0,  // how many had a correct reading
   pub readonly last_right_day: Day = 0,
   pub readonly review_day: Size,
+  pub readonly is_waiting: Bool = false,  // it has been blamed, and not drilled since
+  pub readonly gap: Gap = 1,
   scheduled_on: Day = 0,
-  gap: Gap = 1,
 }
   // Mastery never rests on a single sitting.
   claim if @is_mastered { @sittings >= 2 }
@@ -83,8 +84,8 @@ pub fn Skill.read_right(edit self, word: Str, day: Day) {
 
   if @has_earned_mastery() { @is_mastered = true }
 
-  // This happens once a day, so it can't put off the review that today's mistake called for.
-  if day > @scheduled_on {
+  // The gap doubles at most once a day, and a waiting sound keeps its place in the queue.
+  if day > @scheduled_on and not @is_waiting {
     @schedule(day, if @is_mastered { min(@gap * 2, longest_gap) } else { 1 })
   }
 }
@@ -103,5 +104,13 @@ pub fn Skill.suspect(edit self, word_doubt: Int) {
 
 pub fn Skill.blame(edit self, day: Day) {
   if @confidence < confidence_to_keep { @is_mastered = false }
-  @schedule(day, 1)
+  if not @is_waiting { @schedule(day, 1) }
+  @is_waiting = true
+}
+
+// A due sound goes to the back of the queue now, since the drill may have no right reading to move
+// it. This doesn't call `schedule`, which would stop today's reading from doubling the gap.
+pub fn Skill.start_drill(edit self, day: Day) {
+  @is_waiting = false
+  if @review_day <= day { @review_day = day + 1 }
 }

@@ -71,3 +71,31 @@ test "one slip brings the review to tomorrow, and a second costs mastery" {
   skill.blame(11)
   expect not skill.is_mastered
 }
+
+test "a waiting sound can be mastered, but its gap only doubles once it's drilled" {
+  var skill = Skill.first_met(1)
+  skill.blame(1)
+  for day in 2..10 { skill.read_right("sat", day) }
+  expect skill.is_mastered and skill.review_day == 2
+  skill.start_drill(10)
+  expect skill.review_day == 11
+  skill.read_right("sat", 10)
+  expect skill.review_day == 12
+}
+
+test "blame in a drill starts a new wait" {
+  var skill = mastered()
+  skill.blame(3)
+  skill.start_drill(6)
+  skill.read_right("sat", 6)
+  skill.blame(6)
+  skill.read_right("sat", 8)
+  expect skill.is_waiting and skill.review_day == 7
+}
+
+test "starting a drill moves a due sound's date, and changes nothing else" {
+  (day, review_day) = each((2, 3), (3, 4), (9, 10))  // It starts out due on day 3.
+  var skill = mastered()
+  skill.start_drill(day)
+  expect skill == Skill { ..mastered(), review_day }
+}

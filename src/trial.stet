@@ -128,6 +128,10 @@ fn Trial.pass_day(edit self, day: Day, track: Track) {
   }
 
   if day > 0 and @profile.attends(day) { @sit(day) }
+  prove if old @tutor is :new_rules(before) {
+    @tutor is :new_rules(after) and after.open_stories == before.open_stories
+  }
+
   @offer_stories(day)
   if track is :switched and day == @plan.switch_day { @hand_over(day) }
   @learner.sleep()
@@ -141,8 +145,11 @@ fn Trial.sit(edit self, day: Day) {
   claim @diary.sittings.last() is some(latest)
     and if latest.story is some(position) { @diary.open_stories.has(position) }
 
+  drills = lesson.plan(@bank, @tutor.advice(day), @stories.get(@first_locked), day)
+  @tutor.start_drills(drills.map(drill => drill.sound), day)
+
   var sitting = Sitting { day }
-  for drill in lesson.plan(@bank, @tutor.advice(day), @stories.get(@first_locked), day) {
+  for drill in drills {
     invariant @tutor.opened_by_new_rules() == (old @tutor).opened_by_new_rules()
 
     sitting.practice.push(Practice { sound: drill.sound, was_known: @learner.knows(drill.sound) })

@@ -30,6 +30,13 @@ pub fn Tutor.advice(self, day: Day) -> Advice {
   }
 }
 
+// The old rules take no notice of what's drilled.
+pub fn Tutor.start_drills(edit self, sounds: [Sound], day: Day) {
+  claim @opened_by_new_rules() == (old self).opened_by_new_rules()
+
+  if edit self is :new_rules(rules) { rules.start_drills(sounds, day) }
+}
+
 // The old rules pick no sound, and blame them all.
 pub fn Tutor.likely_cause(self, word: Word) -> Sound? {
   if self is :new_rules(rules) { rules.progress.likely_cause(word) } else { none }
