@@ -69,10 +69,14 @@ don't rule out a crash.
   its mastery. After a first try, that sound waits for a drill, and loses its mastery if it's below
   70%. How far confidence falls, and that the report names this same sound, are only tested.
 - **Reviews are in order.** The tutor lists as due exactly the sounds whose review date has come,
-  longest overdue first. Any date that a try sets is 1 to 16 days ahead. The doubling, and making a
-  lesson from the list, are only tested.
+  longest overdue first. Any date that a try sets is 1 to 16 days ahead. The doubling, the order of
+  ties, each drill's words and the drills for the next story are only tested.
 - **A blamed sound keeps its place.** It's due on the day after its wait begins, and no reading ends
-  the wait, or changes its review date or gap.
+  the wait, or changes its review date or gap. A sitting's drills, which begin with the first four due
+  sounds, end just their own waits before any word is read, and move those that were due to the next
+  day. No sound is waiting at the handover.
+- **Waiting is no evidence.** Being chosen for a drill changes no confidence or mastery. A right
+  reading, a share of the doubt and a blame each do the same to them, whether or not the sound is waiting.
 - **The simulation follows the command line.** It runs each day once, and switches after the day that's
   asked for. Each try reaches the new rules once, in that day's sitting, with a careless slip as a
   mistake.

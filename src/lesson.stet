@@ -27,6 +27,9 @@ pub fn WordBank.add(edit self, story: Story) {
 
 // Reviews what's due, and then works toward the next story, which has to be in the bank.
 pub fn plan(bank: WordBank, advice: Advice, next_story: read Story?, day: Day) -> List<Drill> {
+  // Rule 6 of NOTES.md rests on this.
+  claim every at in 0..min(advice.due.size, 4) { result.get(at)?.sound == advice.due[at] }
+
   var sounds = copy advice.due.first_items(reviews_per_sitting)
   if next_story is some(story) {
     needed =

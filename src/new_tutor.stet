@@ -36,6 +36,9 @@ pub fn NewTutor.take_over(record: Record, day: Day) -> NewTutor {
 }
 
 pub fn NewTutor.start_drills(edit self, sounds: [Sound], day: Day) {
+  claim @open_stories == old @open_stories
+  claim identical(@progress, (old @progress).after_choosing(sounds, day))
+
   @progress.start_drills(sounds, day)
 }
 

@@ -1,5 +1,5 @@
 // One child's progress under the new rules. All of a day's reading is one sitting.
-part repeating
+part repeating, waiting
 
 import ./old_tutor { Day, Record, Sound, Word }
 import ./skill { Confidence, Gap, Skill, doubt, starting_confidence }
@@ -18,6 +18,7 @@ pub fn Progress.new() -> Progress {
 
 pub fn Progress.carried_over(record: Record, day: Day) -> Progress {
   claim every sound: Sound { not result.has_read(sound) and not result.is_mastered(sound) }
+  claim every sound: Sound { not result.is_waiting(sound) }
 
   // A streak is at most one sitting, and reading on the same day won't make it two.
   claim every sound: Sound {
@@ -108,6 +109,34 @@ spec fn is_blamed(before: Progress, after: Progress, sound: Str, day: Int) -> Bo
     and after.is_mastered(sound) == (before.is_mastered(sound) and after.confidence(sound) >= 700)
 }
 
+spec fn Progress.is_due(self, sound: Str, day: Int) -> Bool {
+  @review_day(sound) is some(date) and date <= day
+}
+
+// A chosen sound stops waiting, and moves to tomorrow if it was due. No gap changes.
+spec fn is_drilled_if(
+  is_chosen: Bool,
+  before: Progress,
+  after: Progress,
+  sound: Str,
+  day: Int,
+) -> Bool {
+  after.is_waiting(sound) == (before.is_waiting(sound) and not is_chosen)
+    and after.gap(sound) == before.gap(sound)
+    and if is_chosen and before.is_due(sound, day) {
+      after.review_day(sound) == day + 1
+    } else {
+      after.review_day(sound) == before.review_day(sound)
+    }
+}
+
+spec fn has_same_standing(before: Progress, after: Progress, sound: Str) -> Bool {
+  match before.skills.get(sound) {
+    some(earlier) => after.skills.get(sound) is some(known) and known.has_standing_of(earlier)
+    none => not after.skills.has(sound)
+  }
+}
+
 fn Progress.confidence(self, sound: Str) -> Confidence {
   @skills.get(sound)?.confidence else starting_confidence
 }
@@ -128,9 +157,26 @@ pub fn Progress.due_sounds(self, day: Day) -> List<Sound> {
 
 // Takes all of a sitting's drills, before any word is read. A sound isn't met until it's read.
 pub fn Progress.start_drills(edit self, sounds: [Sound], day: Day) {
-  for drilled in sounds {
+  // Rule 7 of NOTES.md: being chosen is no evidence of what the child knows.
+  claim every sound: Sound { has_same_standing(old self, self, sound) }
+
+  claim every sound: Sound { is_drilled_if(sounds.has(sound), old self, self, sound, day) }
+
+  for at, drilled in sounds {
+    invariant every sound: Sound { has_same_standing(old self, self, sound) }
+    invariant every sound: Sound {
+      is_drilled_if(sounds[..at].has(sound), old self, self, sound, day)
+    }
+
     if edit @skills.get(drilled) is some(known) { known.start_drill(day) }
   }
+}
+
+// What `start_drills` leaves, in a form that claims can call.
+pub fn Progress.after_choosing(self, sounds: [Sound], day: Day) -> Progress {
+  var next = copy self
+  next.start_drills(sounds, day)
+  next
 }
 
 // The sound that most probably caused a mistake in this word.

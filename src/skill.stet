@@ -114,3 +114,12 @@ pub fn Skill.start_drill(edit self, day: Day) {
   @is_waiting = false
   if @review_day <= day { @review_day = day + 1 }
 }
+
+// The two differ at most in their reviews, and in whether they're waiting.
+pub spec fn Skill.has_standing_of(self, other: Skill) -> Bool {
+  @confidence == other.confidence
+    and @is_mastered == other.is_mastered
+    and @words == other.words
+    and @sittings == other.sittings
+    and @last_right_day == other.last_right_day
+}

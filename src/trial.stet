@@ -145,11 +145,30 @@ fn Trial.sit(edit self, day: Day) {
   claim @diary.sittings.last() is some(latest)
     and if latest.story is some(position) { @diary.open_stories.has(position) }
 
+  // The tutor is told of just the sounds that the child is drilled in, before any word is read.
+  claim Tutor.start_drills.calls.size == 1
+  claim before Tutor.record { Tutor.start_drills called }
+  claim every Tutor.start_drills(_, sounds, chosen_on) returned _ {
+    chosen_on == day
+      and @diary.sittings.last() is some(latest)
+      and latest.practice.map(practice => practice.sound) == sounds
+  }
+
+  // These begin with the four that are longest overdue.
+  claim before Tutor.start_drills(tutor, sounds, _) {
+    if tutor is :new_rules(rules) {
+      due = rules.progress.due_sounds(day)
+      every at in 0..min(due.size, 4) { sounds.get(at) == due[at] }
+    }
+  }
+
   drills = lesson.plan(@bank, @tutor.advice(day), @stories.get(@first_locked), day)
   @tutor.start_drills(drills.map(drill => drill.sound), day)
 
   var sitting = Sitting { day }
-  for drill in drills {
+  for at, drill in drills {
+    invariant sitting.practice.map(practice => practice.sound)
+      == drills[..at].map(done => done.sound)
     invariant @tutor.opened_by_new_rules() == (old @tutor).opened_by_new_rules()
 
     sitting.practice.push(Practice { sound: drill.sound, was_known: @learner.knows(drill.sound) })

@@ -32,7 +32,12 @@ pub fn Tutor.advice(self, day: Day) -> Advice {
 
 // The old rules take no notice of what's drilled.
 pub fn Tutor.start_drills(edit self, sounds: [Sound], day: Day) {
-  claim @opened_by_new_rules() == (old self).opened_by_new_rules()
+  claim match old self {
+    :old_rules(_) => self is :old_rules(_)
+    :new_rules(before) => self is :new_rules(after)
+      and after.open_stories == before.open_stories
+      and identical(after.progress, before.progress.after_choosing(sounds, day))
+  }
 
   if edit self is :new_rules(rules) { rules.start_drills(sounds, day) }
 }
