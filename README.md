@@ -75,6 +75,9 @@ don't rule out a crash.
   the wait, or changes its review date or gap. A sitting's drills, which begin with the first four due
   sounds, end just their own waits before any word is read, and move those that were due to the next
   day. No sound is waiting at the handover.
+- **A waiting sound is drilled within ten sittings,** whatever is read in them and however far apart
+  they are, for a child who has met at most 39 sounds (src/waiting.stet). That Python names no more than
+  39 is only tested.
 - **Waiting is no evidence.** Being chosen for a drill changes no confidence or mastery. A right
   reading, a share of the doubt and a blame each do the same to them, whether or not the sound is waiting.
 - **The simulation follows the command line.** It runs each day once, and switches after the day that's

@@ -9,6 +9,10 @@ pub type Progress {
   pub readonly today: Day = 0,
   words_today: Set<Text> = Set(),
 }
+  // A waiting sound is due at every later sitting.
+  claim every _, known in @skills {
+    if known.is_waiting { known.review_day <= @today + 1 }
+  }
 
 pub fn Progress.new() -> Progress {
   claim every sound: Sound { not result.has_read(sound) and result.sittings(sound) == 0 }
@@ -87,7 +91,7 @@ spec fn schedules_ahead(before: Progress, after: Progress, sound: Str, day: Int)
     or (after.review_day(sound) is some(next) and day < next <= day + 16)
 }
 
-spec fn Progress.is_waiting(self, sound: Str) -> Bool {
+fn Progress.is_waiting(self, sound: Str) -> Bool {
   @skills.get(sound) is some(known) and known.is_waiting
 }
 
@@ -147,6 +151,7 @@ pub fn Progress.due_sounds(self, day: Day) -> List<Sound> {
     result.has(sound) == (@skills.get(sound) is some(known) and known.review_day <= day)
   }
 
+  claim result.all_distinct(sound => sound)
   claim every at in 1..result.size {
     @skills[result[at - 1]].review_day <= @skills[result[at]].review_day
   }
@@ -242,10 +247,10 @@ pub fn Progress.record(edit self, word: Word, is_right: Bool, day: Day) {
   claim every sound: Sound { keeps_place(old self, self, sound) }
 
   if @is_repeat(word, day) { return }
-  if is_right { @credit(word, day) } else { @share_blame(word, day) }
   if day > @today { @words_today.clear() }
   @today = day
   @words_today.add(word.text)
+  if is_right { @credit(word, day) } else { @share_blame(word, day) }
 }
 
 // What `record` leaves, in a form that claims can call.
@@ -302,6 +307,8 @@ fn Progress.credit(edit self, word: Word, day: Day) {
 // Every suspect loses some confidence. So if the guess is wrong, the real cause keeps sinking while
 // other words clear the rest, and it's found in the end.
 fn Progress.share_blame(edit self, word: Word, day: Day) {
+  require day == @today
+
   claim every sound: Sound {
     if @is_mastered(sound) != (old self).is_mastered(sound) {
       not @is_mastered(sound) and sound == (old self).likely_cause(word)

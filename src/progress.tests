@@ -76,6 +76,23 @@ test "a blamed sound keeps its place until it's drilled" {
   expect progress.due_sounds(5) == ["t", "m", "u", "d", "a"]
 }
 
+test "the last of 39 sounds is drilled in the tenth sitting, however its reading goes" {
+  is_right = each(true, false)
+  words = List.filled_by(39, at => Word { text: "{at}", sounds: ["{at}"] })
+  var progress = Progress.new()
+  for word in words { progress.record(word, false, 1) }
+  tries = words.map(word => Try { word, is_right })
+  visits = List.filled_by(10, at => Visit { day: at + 2, other_drills: [], tries })
+  expect a_waiting_sound_is_drilled(progress, "38", visits)
+
+  for visit in visits {
+    due = progress.due_sounds(visit.day)
+    expect due.first_items(4).has("38") == (visit.day == 11)
+    progress.start_drills(due.first_items(4), visit.day)
+    for word in words { progress.record(word, is_right, visit.day) }
+  }
+}
+
 test "a forgotten sound is found from what the misread words share" {
   var progress = fluent_in("sat sit tap tip pat pit nap nip")
   for word in OldTutor.break_into_words("sat sit tap tip pat pit nap nip pin pan tin tan") {

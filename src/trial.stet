@@ -4,6 +4,7 @@ import ./learner { Learner, Profile }
 import ./lesson { WordBank }
 import ./new_tutor { NewTutor }
 import ./old_tutor { Day, Record, Sound, Streaks, Word }
+import ./progress { Progress }
 import ./tutor { Tutor }
 
 pub table Track | label: Str {
@@ -69,6 +70,9 @@ pub fn run(stories: [Story], plan: Plan, profile: Profile, track: Track) -> Diar
     (trial.tutor is :new_rules(_))
       == (track is :new_rules or (track is :switched and day > plan.switch_day))
   }
+
+  // Only a sitting's drills end a wait.
+  claim never uses Progress.start_drills except [Trial.sit]
 
   // Every story that the old tutor hands over is still open at the end of the course.
   claim every Streaks.export returned record {

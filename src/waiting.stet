@@ -1,6 +1,58 @@
 // States the rules on waiting for a drill, for the prover. The program doesn't call these.
 part of progress
 
+// A sitting, whose drills are the first four due sounds and any others.
+pub data Visit { day: Day, other_drills: List<Sound>, tries: List<Try> }
+
+// Rule 6 of NOTES.md. `record` claims that a sound that's blamed for a first try is left waiting.
+// This plays any ten sittings from there, and returns whether one of them drills it.
+pub fn a_waiting_sound_is_drilled(take progress: Progress, sound: Sound, visits: [Visit]) -> Bool {
+  require progress.is_waiting(sound), progress.skills.size <= 39
+  require visits.size == 10 and visits[0].day > progress.today
+  require every at in 1..visits.size { visits[at].day > visits[at - 1].day }
+
+  claim result
+
+  // Nothing can join the sounds that are due by this date, and each sitting that passes this one
+  // over takes four away from them. Ten would take 40.
+  spec date = progress.today + 1
+  spec met = progress.skills.keys()
+  spec var reviewed: [Sound] = []
+  for at, visit in visits {
+    invariant progress.is_waiting(sound) and progress.is_due(sound, date)
+    invariant at == visits.size or visits[at].day >= date
+    invariant reviewed.size == 4 * at and reviewed.all_distinct(other => other)
+    invariant every other in reviewed { met.has(other) }
+    invariant progress.has_due_only(met, reviewed, date)
+
+    due = progress.due_sounds(visit.day)
+    reviews = due.first_items(4)
+    drills = reviews + visit.other_drills
+    if drills.has(sound) { return true }
+
+    prove due.has(sound) and not reviews.has(sound)
+    prove reviews.size == 4
+    prove every other in reviews { progress.is_due(other, date) }
+    spec reviewed = reviewed + reviews
+    progress.start_drills(drills, visit.day)
+    for attempt in visit.tries {
+      invariant progress.is_waiting(sound) and progress.is_due(sound, date)
+      invariant progress.has_due_only(met, reviewed, date)
+
+      progress.record(attempt.word, attempt.is_right, visit.day)
+    }
+  }
+
+  proof pigeonhole(reviewed, other => other, met)
+  false
+}
+
+spec fn Progress.has_due_only(self, among: [Sound], apart_from: [Sound], day: Int) -> Bool {
+  every sound: Sound {
+    if @is_due(sound, day) { among.has(sound) and not apart_from.has(sound) }
+  }
+}
+
 // All that a try can do to a sound.
 pub type Outcome = right(word: Text) | suspected(word_doubt: Int) | blamed
 
