@@ -50,8 +50,8 @@ These are about the new rules, and hold whatever Python answers. They cover runs
 don't rule out a crash.
 
 - **No story is taken away.** The new rules start with exactly the stories that the old tutor exports
-  as open, and never lock one, so all are still open at the end of the course. That Python exports
-  every open story is only tested.
+  as open, and never lock one, so all are still open at the end of the course. That the export has
+  every story that the child had open is checked at every handover.
 - **A story opens by the allowance.** At the end of each day under the new rules, a locked story
   opens exactly when its words have no more unmastered sounds than `--allow` gives. The story that's
   chosen for a sitting is an open one. Which sounds are in a word, and that enough right reading does
@@ -97,4 +97,5 @@ don't rule out a crash.
 
 ## What's checked at run time
 Python's answers are checked against their types, and the new rules refuse a try that's dated before
-the latest one.
+the latest one. If Python's export ever left out an open story, the command would stop with a panic
+before it locked one.

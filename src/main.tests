@@ -83,6 +83,7 @@ const expected_comparison: [u8] = embed "expected/compare.txt"
 const expected_cleo: [u8] = embed "expected/cleo.txt"
 const expected_dev: [u8] = embed "expected/dev.txt"
 const expected_eli: [u8] = embed "expected/eli.txt"
+const expected_sixteen_stories: [u8] = embed "expected/sixteen_stories.txt"
 
 // This is the program's own output, kept to show any change.
 const expected_learner: [u8] = embed "expected/learner.txt"
@@ -113,6 +114,12 @@ test "a drill for a locked story ends a wait too" {
   Fs.files["mine"] = copy mud_and_chips.bytes
   expect run("learner eli --stories mine --days 20 --switch-after 4 --allow 6") == 0
   expect Stdout.out == expected_eli
+}
+
+test "sixteen open stories are all kept at the handover" {
+  Fs.files["mine"] = List.filled_by(16, at => "# Pat {at + 1}\nPat sat.\n").join("").into_bytes()
+  expect run("learner cleo --stories mine --days 2 --switch-after 2") == 0
+  expect Stdout.out == expected_sixteen_stories
 }
 
 test "a course of no days has no mistakes to score" {

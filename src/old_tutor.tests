@@ -137,3 +137,22 @@ test "the old tutor and its export agree with the plain old rules" (
     }
   }
 }
+
+fn expect_export_of(is_earned: [Bool]) {
+  var streaks = Streaks.start(is_earned.map(earned => [if earned { "a" } else { "z" }]), 0)
+  for _ in 0..5 { streaks.record("a", true, 1) }
+  open = List.filled_by(is_earned.size, at => at).filter(at => is_earned[at])
+  expect streaks.open_stories() == open
+
+  // They're exported even if the child could no longer earn them.
+  streaks.record("a", false, 2)
+  expect streaks.export().open_stories == open
+}
+
+test "the export has just the open stories, wherever they are" (is_earned: List<Bool>) {
+  expect_export_of(is_earned)
+}
+
+test "the export has every open story of a very long course" {
+  expect_export_of(List.filled(100_000, true))
+}

@@ -245,8 +245,11 @@ fn Trial.offer_stories(edit self, day: Day) {
 fn Trial.hand_over(edit self, day: Day) {
   claim every Streaks.export returned record { @has_offered(Set.of(record.open_stories)) }
 
+  // Every story that the child had open is still open, whatever Python exports.
+  claim if old @tutor is :old_rules(_) { @diary.open_stories.has_all(old @diary.open_stories) }
+
   open_before = @diary.open_stories
-  @tutor.hand_over(day)
+  @tutor.hand_over(open_before, day)
   @offer_stories(day)
   @diary.handover = Handover { open_before, open_after: @diary.open_stories }
 }

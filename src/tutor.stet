@@ -80,7 +80,7 @@ pub fn Tutor.offer_stories(edit self, stories: [Story], allowance: Size) -> Set<
   }
 }
 
-pub fn Tutor.hand_over(edit self, day: Day) {
+pub fn Tutor.hand_over(edit self, open_before: Set<Int>, day: Day) {
   // The new rules start from just what Python exported.
   claim if old self is :old_rules(_) {
     self is :new_rules(rules)
@@ -90,6 +90,12 @@ pub fn Tutor.hand_over(edit self, day: Day) {
 
   if edit self is :old_rules(streaks) {
     record = streaks.export()
+
+    // No proof can see into Python, and no test can try a course of every size.
+    if not Set.of(record.open_stories).has_all(open_before) {
+      panic("the old tutor's export leaves out an open story")
+    }
+
     self = :new_rules(NewTutor.take_over(record, day))
   }
 }
