@@ -56,6 +56,9 @@ don't rule out a crash.
   opens exactly when its words have no more unmastered sounds than `--allow` gives. The story that's
   chosen for a sitting is an open one. Which sounds are in a word, and that enough right reading does
   lead to mastery, are only tested.
+- **No word of a story goes uncounted,** however long it is. Each line of text goes to Python whole, and
+  every word that comes back is in the story whose title is above it, as the trials get it. That Python
+  finds every word of a line, and that a story gets no others, are only tested.
 - **Repeating isn't enough.** src/repeating.stet states this for any sitting, after any earlier reading:
   - Trying a word again in the same sitting changes no progress, whatever was tried in between.
   - One word, however often it's tried in a sitting and among whatever other words, masters a sound
@@ -90,8 +93,8 @@ don't rule out a crash.
 - A whole run is compared with a plain simulation: its drills, stories, mistakes, opening days and which
   were too early. The two share the invented learners and the lesson plan.
 - Those two parts, the word breakdown, reading a file of stories and the reports are tested by examples.
-- src/expected/ keeps one whole report of each kind, including the figures above. These show a change,
-  but are the program's own output.
+- src/expected/ keeps whole reports, including the figures above. The owner gave all but learner.txt,
+  which is the program's own output.
 - In the default run the blame is right for 57% of the mistakes that a sound caused, where a random
   pick would get 36%.
 

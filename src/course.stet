@@ -16,9 +16,13 @@ pub type Story {
 
 pub fn Story.new(title: Str) -> Story { Story { title, words: [], sounds: Set() } }
 
-pub fn Story.add(edit self, word: Word) {
-  @sounds.extend(word.sounds)
-  @words.push(word)
+pub fn Story.add(edit self, words: [Word]) {
+  claim @words == old @words + words
+
+  for word in words {
+    @sounds.extend(word.sounds)
+    @words.push(word)
+  }
 }
 
 pub type Problem =
@@ -42,10 +46,40 @@ pub fn built_in() -> List<Story> {
   parse(built_in_bytes.utf8() else panic("stories.txt is UTF-8"))
 }
 
+spec fn is_title(line: Str) -> Bool { unicode.trim(line).starts_with("#") }
+
+spec fn titles_in(lines: [Str]) -> Int { lines.count(line => is_title(line)) }
+
+// Python was given the whole line, and all the words that it found are in this story.
+spec fn Story.has_words_of(self, line: Str) -> Bool {
+  any OldTutor.break_into_words(given) returned found {
+    given == line and every word in found { @words.has(word) }
+  }
+}
+
+// Each title has a story, which has the words of every line from there to the next title.
+spec fn has_every_word(stories: [Story], lines: [Str], end: Int) -> Bool {
+  0 <= end <= lines.size and stories.size == titles_in(lines[..end]) and every at in 0..end {
+    line = lines[at]
+    line.is_blank()
+      or is_title(line)
+      or (stories.get(titles_in(lines[..at]) - 1) is some(story) and story.has_words_of(line))
+  }
+}
+
 // Each story is a line such as "# Pat Sat", followed by its text.
 pub fn parse(text: Str) -> List<Story> {
+  // No word is left out, so no sound goes uncounted when its story is offered.
+  claim if succeeds {
+    given = text.trim_prefix("\u{feff}").lines()
+    has_every_word(result, given, given.size)
+  }
+
   var stories = List<Story>()
-  for index, line in text.trim_prefix("\u{feff}").lines() {
+  lines = text.trim_prefix("\u{feff}").lines()
+  for index, line in lines {
+    invariant has_every_word(stories, lines, index)
+
     if line.is_blank() { continue }
     if unicode.trim(line).strip_prefix("#") is some(title) {
       if title.is_blank() { fail Problem.no_title(index + 1) }
@@ -55,7 +89,7 @@ pub fn parse(text: Str) -> List<Story> {
 
       // The old tutor would drop it as punctuation, and two stories would become one.
       if line.has('#') { fail Problem.misplaced_title(index + 1) }
-      for word in OldTutor.break_into_words(line) { story.add(word) }
+      story.add(OldTutor.break_into_words(line))
     }
   }
 

@@ -45,6 +45,34 @@ test "however stories are joined, all are kept or the course is refused" (
   }
 }
 
+type Sample = pat | king | fish
+type Line = List<Sample>
+
+test "each story has just its own words, in order" (bodies: List<List<Line>>) {
+  var text = "# First\nA", expected: List<List<Text>> = [["a"]]
+  for lines in bodies {
+    text.add("\n# Next\nA")
+    var words: List<Text> = ["a"]
+    for line in lines {
+      names = line.map(word => "{word.name}")
+      text.add("\n" + names.join(", "))
+      words += names
+    }
+
+    expected.push(words)
+  }
+
+  expect parse(text).map(story => story.words.map(word => word.text)) == expected
+}
+
+// The claim on `parse` can't see whether Python reads to the end of a line or a word.
+test "a story's last sound counts, after very many lines, words or letters" {
+  (separator, words) = each(("\n", 20_001), (" ", 20_001), ("", 1))
+  stories = parse("# Long\n" + "pat{separator}".repeat(20_000) + "z")
+  expect stories.map(story => story.words.size) == [words]
+  expect stories[0].sounds.keys() == ["p", "a", "t", "z"]
+}
+
 test "the built-in course teaches all 39 sounds, a few in each story" {
   var taught = Set<Sound>()
   for story in built_in() {

@@ -37,6 +37,11 @@ fn Options.plan(self) -> Plan {
 }
 
 fn Options.read_stories(self) -> List<Story> {
+  // The whole file is parsed.
+  claim before course.parse(text) {
+    @stories is none or (last io.read_text returned contents and text == contents)
+  }
+
   if @stories is some(file) { course.parse(io.read_text(file.path())) } else { course.built_in() }
 }
 
@@ -47,6 +52,11 @@ fn output_of(command: Command) -> Text {
       :compare(options) | :learner(_, options) => used == options.plan()
       :sounds(_) => false
     }
+  }
+
+  // No story or word goes missing on its way to a trial.
+  claim before trial.run(stories: used) {
+    last course.parse returned parsed and identical(used, parsed[..])
   }
 
   match command {

@@ -84,6 +84,7 @@ const expected_cleo: [u8] = embed "expected/cleo.txt"
 const expected_dev: [u8] = embed "expected/dev.txt"
 const expected_eli: [u8] = embed "expected/eli.txt"
 const expected_sixteen_stories: [u8] = embed "expected/sixteen_stories.txt"
+const expected_long_story: [u8] = embed "expected/long_story.txt"
 
 // This is the program's own output, kept to show any change.
 const expected_learner: [u8] = embed "expected/learner.txt"
@@ -120,6 +121,12 @@ test "sixteen open stories are all kept at the handover" {
   Fs.files["mine"] = List.filled_by(16, at => "# Pat {at + 1}\nPat sat.\n").join("").into_bytes()
   expect run("learner cleo --stories mine --days 2 --switch-after 2") == 0
   expect Stdout.out == expected_sixteen_stories
+}
+
+test "the sounds of a long story's last words keep it locked" {
+  Fs.files["mine"] = copy "# Long\n{"Pat sat. ".repeat(20)}The king had fish.\n".bytes
+  expect run("learner ada --stories mine --days 0 --allow 4") == 0
+  expect Stdout.out == expected_long_story
 }
 
 test "a course of no days has no mistakes to score" {
