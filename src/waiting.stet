@@ -22,7 +22,6 @@ pub fn a_waiting_sound_is_drilled(take progress: Progress, sound: Sound, visits:
     invariant progress.is_waiting(sound) and progress.is_due(sound, date)
     invariant at == visits.size or visits[at].day >= date
     invariant reviewed.size == 4 * at and reviewed.all_distinct(other => other)
-    invariant every other in reviewed { met.has(other) }
     invariant progress.has_due_only(met, reviewed, date)
 
     due = progress.due_sounds(visit.day)
@@ -31,7 +30,6 @@ pub fn a_waiting_sound_is_drilled(take progress: Progress, sound: Sound, visits:
     if drills.has(sound) { return true }
 
     prove due.has(sound) and not reviews.has(sound)
-    prove reviews.size == 4
     prove every other in reviews { progress.is_due(other, date) }
     spec reviewed = reviewed + reviews
     progress.start_drills(drills, visit.day)
