@@ -92,7 +92,8 @@ don't rule out a crash.
   and review dates, are compared with plain versions (src/plain_*.tests) on generated reading.
 - A whole run is compared with a plain simulation: its drills, stories, mistakes, opening days and which
   were too early. The two share the invented learners and the lesson plan.
-- Those two parts, the word breakdown, reading a file of stories and the reports are tested by examples.
+- Those two parts, the word breakdown, refusing a damaged file of stories and the reports are tested
+  by examples.
 - src/expected/ keeps whole reports, including the figures above. The owner gave all but learner.txt,
   which is the program's own output.
 - In the default run the blame is right for 57% of the mistakes that a sound caused, where a random

@@ -132,13 +132,15 @@ fn Trial.pass_day(edit self, day: Day, track: Track) {
   }
 
   if day > 0 and @profile.attends(day) { @sit(day) }
-  prove if old @tutor is :new_rules(before) {
-    @tutor is :new_rules(after) and after.open_stories == before.open_stories
-  }
-
   @offer_stories(day)
+  prove if old @tutor is :new_rules(before) { @has_offered(before.open_stories) }
   if track is :switched and day == @plan.switch_day { @hand_over(day) }
   @learner.sleep()
+  prove if old @tutor is :new_rules(before) {
+    @tutor is :new_rules(after) and every position in before.open_stories {
+      after.open_stories.has(position) and @diary.open_stories.has(position)
+    }
+  }
 }
 
 // Practises, and then reads the open story that has waited longest.
@@ -243,10 +245,17 @@ fn Trial.offer_stories(edit self, day: Day) {
 }
 
 fn Trial.hand_over(edit self, day: Day) {
+  claim @tutor is :new_rules(_)
   claim every Streaks.export returned record { @has_offered(Set.of(record.open_stories)) }
+  claim every Streaks.export returned record { @keeps_open(record) }
 
   // Every story that the child had open is still open, whatever Python exports.
   claim if old @tutor is :old_rules(_) { @diary.open_stories.has_all(old @diary.open_stories) }
+
+  // For a child who's already under the new rules, it opens and locks nothing.
+  claim every open: Set<Int> {
+    if (old self).has_offered(open) { @has_offered(open) }
+  }
 
   open_before = @diary.open_stories
   @tutor.hand_over(open_before, day)
