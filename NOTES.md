@@ -1,7 +1,12 @@
 # Notes
 
 ## Open questions
-None.
+1. How should `child` show a sitting with no drills? No case has one. It prints no `Drill` line, and
+   not `Drill: -`.
+2. Is a line with only spaces or tabs before its `#` a comment, or "a later `#`"? It's skipped as a
+   comment, since a story's title may be indented too.
+3. A record can't say which days a child will miss. So while Fay is away, rule 8 holds only if `--on`
+   gives the day that she's back. Is that enough?
 
 ## Rules that must always hold
 1. The handover never locks a story that my child had open, and nothing locks it later.
@@ -11,8 +16,12 @@ None.
 4. A mistake is put down to one sound of the misread word, and costs no other sound its mastery.
 5. A story that my child is ready for isn't held back.
 6. Under the new rules, a sound that's blamed for a first try is drilled within my child's next ten
-   sittings, whatever is read meanwhile. There are 39 sounds, and four reviews a sitting.
+   sittings, whatever is read meanwhile, if they follow the advice. There are 39 sounds, and four
+   reviews a sitting.
 7. Waiting for a drill, or being chosen for one, never changes a sound's confidence or mastery by itself.
+8. An invented learner's record, with the same stories and allowance, gives the opening days of their
+   switched track, and the very sitting that they would have had next.
+9. Adding later days to my child's record never locks a story, or changes the day that it opened.
 
 ## Other rules
 - The allowance is 2 unmastered sounds, or `--allow N`. A story that was already open stays open even
@@ -46,5 +55,20 @@ None.
 - The breakdown goes by spelling and a short list of tricky words, so "is" ends in s, and "snow" has
   the sound in "cow". It knows no contractions, so "he's" is h e s, and "we'll" is the same word as "well".
 - The blame score pools the new track's mistakes with the switched track's after the switch.
-- The exit code is 2 for a wrong command line, and 1 for a word or a file that can't be read, or output
-  that can't be written.
+- In a record, only a `drill` line ends a wait. It counts before its day's first word, wherever it
+  stands, and does nothing under the old rules. A `story` line only dates a reading, even of a locked story.
+- A record's handover follows all of the `switch` day's reading, or is previewed after the last day.
+  Stories open on day 0 and at each day's end, by the rules in force. The last day counts as ended.
+- A record's days run from 1 (0 for `switch`) to 2,000,000, and never go back. A day or a story is
+  written in digits alone, and a line's kind and its sounds in lower case.
+- A record is refused at its first bad line, which is named. Bytes that aren't UTF-8 make a line bad,
+  unless it's a comment.
+- `child` lists sounds in the order that the child met them. `Blamed` counts misread first tries since
+  the handover, most first, with ties in that order.
+- A real child's next sitting is chosen as an invented learner's is, under the new rules. A due sound
+  that's in neither the open stories nor the first locked one takes its words from the record, in the
+  order first tried. `--on` runs from the day after the record's last, which is the default, to 2,000,001.
+- `learner --record` gives each sitting's drills, then every try, with `story` just before the story's
+  words. `switch` follows its day's other lines, even on a day with no sitting.
+- The exit code is 2 for a wrong command line, and 1 for a word, a file or a record that can't be read,
+  or output that can't be written.
