@@ -7,7 +7,8 @@ import ./old_tutor { Day, Sound, Word }
 import ./plain_new_rules { PlainNewRules }
 import ./plain_old_rules { PlainOldRules }
 import ./samples
-import ./trial { Diary, Handover, Mistake, Opening, Plan, Practice, Sitting, Track }
+import ./trial { Diary, Mistake, Opening, Plan, Practice, Sitting, Track }
+import ./tutor { Handover }
 
 data Child {
   profile: Profile,

@@ -1,11 +1,11 @@
 // Runs an invented learner through the course, a sitting a day, and keeps a diary of it.
 import ./course { Story }
 import ./learner { Learner, Profile }
-import ./lesson { WordBank }
 import ./new_tutor { NewTutor }
 import ./old_tutor { Day, Record, Sound, Streaks, Word }
 import ./progress { Progress }
-import ./tutor { Tutor }
+import ./shelf { Shelf }
+import ./tutor { Handover, Tutor }
 
 pub table Track | label: Str {
   old_rules     | "old"
@@ -30,9 +30,6 @@ pub data Sitting {
 
 // It's too early if the learner really didn't know more of the story's sounds than are allowed.
 pub data Opening { day: Day, is_too_early: Bool }
-pub data Handover { open_before: Set<Int>, open_after: Set<Int> }
-
-pub fn Handover.kept(self) -> Int { @open_before.intersection(@open_after).size }
 
 pub data Diary {
   sittings: List<Sitting> = [],
@@ -47,9 +44,7 @@ type Trial {
   profile: Profile,
   learner: Learner,
   tutor: Tutor,
-  last_read_on: List<Int>,  // for each story, or 0 if it's unread
-  bank: WordBank = WordBank.new(),
-  first_locked: Size = 0,  // past the last story once all are open
+  shelf: Shelf,
   diary: Diary = Diary {},
 }
 
@@ -91,7 +86,7 @@ pub fn run(stories: [Story], plan: Plan, profile: Profile, track: Track) -> Diar
     profile,
     learner: Learner.new(profile, plan.seed),
     tutor,
-    last_read_on: List.filled(stories.size, 0),
+    shelf: Shelf.new(stories),
   }
 
   for day in 0..plan.days + 1 {
@@ -168,7 +163,7 @@ fn Trial.sit(edit self, day: Day) {
     }
   }
 
-  drills = lesson.plan(@bank, @tutor.advice(day), @stories.get(@first_locked), day)
+  drills = @shelf.drills(@tutor.advice(day), day)
   @tutor.start_drills(drills.map(drill => drill.sound), day)
 
   var sitting = Sitting { day }
@@ -182,10 +177,9 @@ fn Trial.sit(edit self, day: Day) {
     @read_each(drill.words, @profile.tries, edit sitting)
   }
 
-  open = @diary.open_stories.keys()
-  if open.min_by(position => (@last_read_on[position], position)) is some(position) {
+  if @shelf.story_to_read(@diary.open_stories) is some(position) {
     sitting.story = position
-    @last_read_on[position] = day
+    @shelf.mark_read(position, day)
     @read_each(@stories[position].words, 1, edit sitting)
   }
 
@@ -233,14 +227,13 @@ fn Trial.offer_stories(edit self, day: Day) {
   }
 
   open = @tutor.offer_stories(@stories, @plan.allowance)
-  for position in open.difference(@diary.open_stories) {
+  newly_open = open.difference(@diary.open_stories)
+  for position in newly_open {
     unknown = @stories[position].sounds.count(sound => not @learner.knows(sound))
     @diary.openings[position] = Opening { day, is_too_early: unknown > @plan.allowance }
-    @bank.add(@stories[position])
   }
 
-  while open.has(@first_locked) { @first_locked += 1 }
-  if @stories.get(@first_locked) is some(story) { @bank.add(story) }
+  @shelf.reach(newly_open, open)
   @diary.open_stories = open
 }
 

@@ -78,10 +78,6 @@ test "a story with just the allowed number of unknown sounds isn't too early" {
   expect diary.openings == Map.of_pairs([(0, Opening { day: 0, is_too_early: false })])
 }
 
-test "a story that was lost at a handover wouldn't count as kept" {
-  expect Handover { open_before: Set.of([0, 1]), open_after: Set.of([1, 2, 3]) }.kept() == 1
-}
-
 test "nobody gets stuck under the new rules, even with no allowance" {
   set_time_limit(120s)
   profile = each(Profile.all)

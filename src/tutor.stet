@@ -99,3 +99,7 @@ pub fn Tutor.hand_over(edit self, open_before: Set<Int>, day: Day) {
     self = :new_rules(NewTutor.take_over(record, day))
   }
 }
+
+pub data Handover { open_before: Set<Int>, open_after: Set<Int> }
+
+pub fn Handover.kept(self) -> Int { @open_before.intersection(@open_after).size }
