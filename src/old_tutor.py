@@ -9,6 +9,10 @@ from stet import Record, SoundRecord, Unreadable, Word
 DAY_ZERO = date(2027, 1, 3)
 
 
+def listed_sounds():
+    return list(tutor.SOUNDS)
+
+
 def break_into_words(text):
     try:
         return [Word(word, tutor.break_word(word)) for word in tutor.words_in(text)]

@@ -24,6 +24,7 @@ pub data SoundRecord { sound: Sound, streak: Size, review_day: Size }
 pub data Record { sounds: List<SoundRecord>, open_stories: List<Int> }
 
 pub port OldTutor {
+  listed_sounds() readonly -> List<Sound>
   break_into_words(text: Str) readonly -> List<Word> fails Unreadable
 
   Streaks.start(story_sounds: [List<Sound>], allowance: Size) -> Streaks

@@ -60,6 +60,8 @@ const listed_sounds: Set<Text> = Set.of(
     .map(sound => "{sound}")
 )
 
+test "the tutor lists its 39 sounds" { expect OldTutor.listed_sounds() == listed_sounds.keys() }
+
 test "any run of letters is one word, made of listed sounds" (first: Letter, rest: List<Letter>) {
   var text = "{Char(first)}"
   for letter in rest { text.push(letter) }

@@ -1,0 +1,126 @@
+// A record of one child's reading, in the form that a teacher keeps it. README.md describes it.
+import ./old_tutor { Day, OldTutor, Sound, Unreadable, Word }
+import ./progress { Try }
+
+const separators = ascii_set(" \t")
+
+// All of one day's lines. Only the order of the tries matters.
+pub data Entry {
+  day: Day,
+  drills: List<Sound> = [],
+  tries: List<Try> = [],
+  stories_read: List<Int> = [],  // positions in the course
+  has_switch: Bool = false,
+}
+
+// The record's first bad line.
+pub data BadLine { line_number: Int, problem: Problem }
+
+pub type Problem =
+  | bad_day
+  | earlier_day
+  | unknown_kind
+  | second_switch
+  | no_words
+  | no_sounds
+  | unreadable(Unreadable)
+  | late_comment
+  | unlisted_sound(Text)
+  | unknown_story(story_count: Int)
+
+pub Problem is Shown {
+  fn text(self) -> LogLine {
+    match self {
+      :bad_day => "expected a day from 1 to 2000000, or 0 for switch"
+      :earlier_day => "the days can't go back"
+      :unknown_kind => "expected right, wrong, drill or story after the day, or switch by itself"
+      :second_switch => "there can be only one switch"
+      :no_words => "there are no words"
+      :no_sounds => "there are no sounds"
+      :unreadable(word) => "{word}"
+      :late_comment => "a # comment needs a line of its own"
+      :unlisted_sound(sound) => "the sound {sound} isn't listed"
+      :unknown_story(story_count) => "expected one story's number, from 1 to {story_count}"
+    }
+  }
+}
+
+// What a line says, after its day.
+type Event = tried(words: List<Word>, is_right: Bool) | drilled(List<Sound>) | story(Int) | switch
+
+// Returns an entry for day 0, and then one for each day that has a line.
+pub fn parse(text: Str, story_count: Int) -> List<Entry> {
+  listed = OldTutor.listed_sounds()
+  var entries: List<Entry> = [Entry { day: 0 }], has_switched = false
+  for index, line in text.lines() {
+    if line.is_blank() or line.trim_start().starts_with("#") { continue }
+
+    line_number = index + 1
+    (day, event) = parse_line(line, listed, story_count) catch problem {
+      fail BadLine { line_number, problem }
+    }
+
+    last_day = entries[entries.size - 1].day
+    if day < last_day { fail BadLine { line_number, problem: :earlier_day } }
+    if event is :switch {
+      if has_switched { fail BadLine { line_number, problem: :second_switch } }
+      has_switched = true
+    }
+
+    if day > last_day { entries.push(Entry { day }) }
+    entries[entries.size - 1].add(event)
+  }
+
+  entries
+}
+
+fn parse_line(line: Str, listed: [Sound], story_count: Int) -> (Day, Event) {
+  // The old tutor would drop it as punctuation, and the comment would count as reading.
+  if line.has('#') { fail Problem.late_comment }
+
+  parts = line.split_in(separators).filter(part => not part.is_empty())
+  day = parse_day(parts[0]) else fail Problem.bad_day
+  event: Event = match parts[1..] {
+    ["right", ..] => :tried(parse_words(parts[2..]), true)
+    ["wrong", ..] => :tried(parse_words(parts[2..]), false)
+    ["drill", ..] => :drilled(parse_sounds(parts[2..], listed))
+    ["story", ..] =>
+      :story(parse_story(parts[2..], story_count) else fail Problem.unknown_story(story_count))
+    ["switch"] => :switch
+    else => fail Problem.unknown_kind
+  }
+
+  if day == 0 and event is not :switch { fail Problem.bad_day }
+  (day, event)
+}
+
+fn parse_day(part: Str) -> Day? { Day.of(try part.parse_digits(10)) }
+
+fn parse_words(parts: [Str]) -> List<Word> {
+  words = OldTutor.break_into_words(parts.join(" ")) catch word { fail Problem.unreadable(word) }
+  if words.is_empty() { fail Problem.no_words }
+  words
+}
+
+fn parse_sounds(parts: [Str], listed: [Sound]) -> List<Sound> {
+  if parts.is_empty() { fail Problem.no_sounds }
+  parts.map(
+    part => listed.first_where(sound => sound == part) else fail Problem.unlisted_sound(part)
+  )
+}
+
+// Returns the story's position, since a record numbers them from 1.
+fn parse_story(parts: [Str], story_count: Int) -> Int? {
+  [part] = parts else return none
+  number = try part.parse_digits(10)
+  if 1 <= number <= story_count { number - 1 } else { none }
+}
+
+fn Entry.add(edit self, event: Event) {
+  match event {
+    :tried(words, is_right) => @tries += words.map(word => Try { word, is_right })
+    :drilled(sounds) => @drills += sounds
+    :story(position) => @stories_read.push(position)
+    :switch => @has_switch = true
+  }
+}

@@ -1,0 +1,91 @@
+fn tries_of(text: Str, is_right: Bool) -> List<Try> {
+  OldTutor.break_into_words(text).map(word => Try { word, is_right })
+}
+
+test "a day's lines make one entry, and days with none are left out" {
+  text = "3 right Pat sat.\n3 switch\n3 drill s a\n3 story 2\n3 wrong tap\n3 drill sh\n9 story 1\n"
+  expect parse(text, 2) == [
+    Entry { day: 0 },
+    Entry {
+      day: 3,
+      drills: ["s", "a", "sh"],
+      tries: tries_of("pat sat", true) + tries_of("tap", false),
+      stories_read: [1],
+      has_switch: true,
+    },
+    Entry { day: 9, stories_read: [0] },
+  ]
+}
+
+test "blank lines, comments, extra spacing and Windows' line endings make no difference" {
+  text = "\u{feff}# Mia\r\n \t\r\n\t# 2 switch\r\n \t1\t \tright  pat\tsat \r\n\u{a0}\n1 switch\t"
+  expect parse(text, 1) == parse("1 right pat sat\n1 switch\n", 1)
+  expect parse(each("", "\n", "#"), 1) == [Entry { day: 0 }]
+}
+
+test "words are taken as in a story's text" {
+  expect parse("1 wrong “Pat's” hat—right,wrong", 1)[1].tries
+    == tries_of("pats hat right wrong", false)
+}
+
+test "the first and last days" {
+  expect parse("0 switch\n2000000 story 1", 1)
+    == [Entry { day: 0, has_switch: true }, Entry { day: 2_000_000, stories_read: [0] }]
+}
+
+fn problem_in(line: Str) -> Problem? {
+  _ = parse(line, 3) catch bad { return bad.problem }
+  none
+}
+
+test problem_in {
+  "right pat"                     => :bad_day
+  "0 right pat"                   => :bad_day
+  "0 drill s"                     => :bad_day
+  "0 story 1"                     => :bad_day
+  "-1 switch"                     => :bad_day
+  "+1 switch"                     => :bad_day
+  "2000001 switch"                => :bad_day
+  "99999999999999999999 switch"   => :bad_day
+  "1\u{a0}switch"                 => :bad_day
+  "1"                             => :unknown_kind
+  "1 Right pat"                   => :unknown_kind
+  "1 read pat"                    => :unknown_kind
+  "1 switch now"                  => :unknown_kind
+  "1 right"                       => :no_words
+  "1 wrong ..."                   => :no_words
+  "1 drill "                      => :no_sounds
+  "1 right pat r2d2"              => :unreadable(Unreadable { word: "r2d2" })
+  "1 right pat\r2 right sat"      => :unreadable(Unreadable { word: "2" })
+  "1 right pat # well done"       => :late_comment
+  "1 right pat#"                  => :late_comment
+  "1 switch #"                    => :late_comment
+  "1 drill s c"                   => :unlisted_sound("c")
+  "1 drill S"                     => :unlisted_sound("S")
+  "1 drill s, a"                  => :unlisted_sound("s,")
+  "1 story"                       => :unknown_story(3)
+  "1 story 0"                     => :unknown_story(3)
+  "1 story 4"                     => :unknown_story(3)
+  "1 story 1 2"                   => :unknown_story(3)
+  "1 story Pat"                   => :unknown_story(3)
+  "1 story 3"                     => none
+  "2 switch\n1 story 1"           => :earlier_day
+  "1 story 1\n0 switch"           => :earlier_day
+  "0 switch\n0 switch"            => :second_switch
+  "1 switch\n2 story 1\n3 switch" => :second_switch
+}
+
+test "the first bad line is named, counting those that are skipped" {
+  expect parse("# Mia\n\n2 right pat\n1 right pat\nnonsense", 1) fails BadLine {
+    line_number: 4,
+    problem: :earlier_day,
+  }
+}
+
+test "any text is read, or refused at one of its lines" (start: Text, rest: Text) {
+  text = "{start}\n1 {each("right", "drill", "story", "")} {rest}"
+  _ = parse(text, 3) catch bad {
+    expect 1 <= bad.line_number <= text.lines().size
+    return
+  }
+}
