@@ -42,6 +42,9 @@ pub fn Progress.carried_over(record: Record, day: Day) -> Progress {
   Progress { skills, today: day }
 }
 
+// In the order that the child met them.
+pub fn Progress.met_sounds(self) -> List<Sound> { @skills.keys() }
+
 pub fn Progress.is_mastered(self, sound: Str) -> Bool {
   @skills.get(sound) is some(known) and known.is_mastered
 }
@@ -91,7 +94,7 @@ spec fn schedules_ahead(before: Progress, after: Progress, sound: Str, day: Int)
     or (after.review_day(sound) is some(next) and day < next <= day + 16)
 }
 
-fn Progress.is_waiting(self, sound: Str) -> Bool {
+pub fn Progress.is_waiting(self, sound: Str) -> Bool {
   @skills.get(sound) is some(known) and known.is_waiting
 }
 
@@ -192,7 +195,7 @@ pub fn Progress.likely_cause(self, word: Word) -> Sound {
   word.sounds.min_by(sound => @confidence(sound)) else panic("a word has a sound")
 }
 
-fn Progress.is_repeat(self, word: Word, day: Day) -> Bool {
+pub fn Progress.is_repeat(self, word: Word, day: Day) -> Bool {
   day == @today and @words_today.has(word.text)
 }
 

@@ -60,19 +60,20 @@ pub fn parse(text: Str, story_count: Int) -> List<Entry> {
       fail BadLine { line_number, problem }
     }
 
-    last_day = entries[entries.size - 1].day
-    if day < last_day { fail BadLine { line_number, problem: :earlier_day } }
+    if day < last_day(entries) { fail BadLine { line_number, problem: :earlier_day } }
     if event is :switch {
       if has_switched { fail BadLine { line_number, problem: :second_switch } }
       has_switched = true
     }
 
-    if day > last_day { entries.push(Entry { day }) }
+    if day > last_day(entries) { entries.push(Entry { day }) }
     entries[entries.size - 1].add(event)
   }
 
   entries
 }
+
+pub fn last_day(entries: [Entry]) -> Day { entries.last()?.day else 0 }
 
 fn parse_line(line: Str, listed: [Sound], story_count: Int) -> (Day, Event) {
   // The old tutor would drop it as punctuation, and the comment would count as reading.

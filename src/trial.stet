@@ -75,8 +75,7 @@ pub fn run(stories: [Story], plan: Plan, profile: Profile, track: Track) -> Diar
   }
 
   tutor: Tutor = match track {
-    :old_rules | :switched =>
-      :old_rules(Streaks.start(stories.map(story => story.sounds.keys()), plan.allowance))
+    :old_rules | :switched => Tutor.start_old_rules(stories, plan.allowance)
     :new_rules => :new_rules(NewTutor.new())
   }
 

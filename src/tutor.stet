@@ -6,6 +6,10 @@ import ./old_tutor { Day, Sound, Streaks, Word }
 
 pub type Tutor = old_rules(Streaks) | new_rules(NewTutor)
 
+pub fn Tutor.start_old_rules(stories: [Story], allowance: Size) -> Tutor {
+  :old_rules(Streaks.start(stories.map(story => story.sounds.keys()), allowance))
+}
+
 // Only Python knows which stories are open under the old rules.
 pub spec fn Tutor.opened_by_new_rules(self) -> Set<Int>? {
   if self is :new_rules(rules) { rules.open_stories } else { none }

@@ -1,0 +1,106 @@
+// Follows a real child through their record, under the old rules and then the new.
+import ./course { Story }
+import ./old_tutor { Day, Sound }
+import ./progress { Progress, Try }
+import ./reading_record { Entry }
+import ./tutor { Handover, Tutor }
+
+// It's a preview if the record has no switch.
+pub data Switch { day: Day, is_preview: Bool, handover: Handover, mastered_before: Set<Sound> }
+
+pub data Blame { sound: Sound, count: Int }
+pub type Access = open(since: Day) | locked(to_go: Int)
+pub data StoryStatus { access: Access, unmastered: List<Sound> }
+
+pub data Assessment {
+  switch: Switch,
+  mastered: List<Sound>,
+  to_master_again: List<Sound>,
+  waiting: List<Sound>,
+  blamed: List<Blame>,
+  stories: List<StoryStatus>,
+}
+
+type Child {
+  stories: [Story],
+  allowance: Size,
+  tutor: Tutor,
+  opened_on: Map<Int, Day> = Map(),  // by the story's position
+  blames: Map<Sound, Int> = Map(),
+  switch: Switch? = none,
+}
+
+// The entries are those of `reading_record.parse`. A day with none can't open a story, since only
+// reading changes what's mastered.
+pub fn assess(stories: [Story], allowance: Size, entries: [Entry]) -> Assessment {
+  var child = Child { stories, allowance, tutor: Tutor.start_old_rules(stories, allowance) }
+  for entry in entries { child.pass_day(entry) }
+  if child.switch is none {
+    child.hand_over(reading_record.last_day(entries), is_preview: true)
+  }
+
+  child.assessment()
+}
+
+fn Child.pass_day(edit self, entry: Entry) {
+  @tutor.start_drills(entry.drills, entry.day)
+  for attempt in entry.tries { @hear(attempt, entry.day) }
+  @offer_stories(entry.day)
+  if entry.has_switch { @hand_over(entry.day, is_preview: false) }
+}
+
+fn Child.hear(edit self, attempt: Try, day: Day) {
+  if @tutor is :new_rules(rules)
+      and not attempt.is_right
+      and not rules.progress.is_repeat(attempt.word, day) {
+    @blames.increment(rules.progress.likely_cause(attempt.word))
+  }
+
+  @tutor.record(attempt.word, attempt.is_right, day)
+}
+
+fn Child.offer_stories(edit self, day: Day) {
+  open = @tutor.offer_stories(@stories, @allowance)
+  newly_open = open.difference(@open_stories())
+  for position in newly_open { @opened_on[position] = day }
+}
+
+fn Child.open_stories(self) -> Set<Int> { Set.of(@opened_on.keys()) }
+
+// This opens no story. If a preview did, adding a day to the record could lock it again.
+fn Child.hand_over(edit self, day: Day, is_preview: Bool) {
+  mastered_before = @tutor.advice(day).mastered
+  open_before = @open_stories()
+  @tutor.hand_over(open_before, day)
+  :new_rules(rules) = @tutor else panic("the handover starts the new rules")
+  handover = Handover { open_before, open_after: rules.open_stories }
+  @switch = Switch { day, is_preview, handover, mastered_before }
+}
+
+fn Child.assessment(self) -> Assessment {
+  (some(switch), :new_rules(rules)) = (@switch, @tutor) else panic("it follows the handover")
+  progress = rules.progress
+  met = progress.met_sounds()
+  Assessment {
+    switch,
+    mastered: progress.mastered_sounds(),
+    to_master_again: met.filter(
+      sound => switch.mastered_before.has(sound) and not progress.is_mastered(sound)
+    ),
+    waiting: met.filter(sound => progress.is_waiting(sound)),
+    blamed: met
+      .filter_map(sound => Blame { sound, count: try @blames.get(sound) })
+      .sorted_by(blame => -blame.count),
+    stories: List.filled_by(@stories.size, position => @status_of(position, progress)),
+  }
+}
+
+fn Child.status_of(self, position: Int, progress: Progress) -> StoryStatus {
+  unmastered = @stories[position].sounds.keys().filter(sound => not progress.is_mastered(sound))
+  access: Access = match @opened_on.get(position) {
+    some(day) => :open(day)
+    none => :locked(unmastered.size - @allowance)
+  }
+
+  StoryStatus { access, unmastered }
+}

@@ -1,0 +1,131 @@
+// A plain version of following a record, written from the ticket. It visits every day, and uses the
+// plain rules in place of both tutors.
+import random
+import ./child { Assessment, Blame, StoryStatus, Switch }
+import ./course { Story }
+import ./old_tutor { Day, Sound, Word }
+import ./plain_new_rules { PlainNewRules }
+import ./plain_old_rules { PlainOldRules }
+import ./samples
+import ./tutor { Handover }
+
+pub type Says = tried(word: Word, is_right: Bool) | drill(Sound) | story(position: Int) | switch
+pub data Line { day: Day, says: Says }
+
+pub fn text_of(lines: [Line]) -> Text {
+  lines
+    .map(line => match line.says {
+      :tried(word, is_right) =>
+        "{line.day} {if is_right { "right" } else { "wrong" }} {word.text}\n"
+      :drill(sound) => "{line.day} drill {sound}\n"
+      :story(position) => "{line.day} story {position + 1}\n"
+      :switch => "{line.day} switch\n"
+    })
+    .join("")
+}
+
+// A record that follows no advice. It skips days, has words from outside the course, and puts a
+// day's lines in any order. About one in four has no switch.
+pub fn made_up_record(stories: [Story], seed: Int) -> List<Line> {
+  var rng = random.new(seed), lines = List<Line>()
+  sources = stories + course.parse("# Library\nfizz shop fish chip chop shin")
+  sounds = sources.flat_map(story => story.sounds.keys())
+  days = rng.below(25)
+  switch_day = rng.below(days + 1) * 4 / 3
+  for at in 0..=days {
+    var today = List<Says>()
+    if at > 0 and rng.chance(0.7) {
+      for attempt in samples.sitting(sources, edit rng) {
+        today.push(:tried(attempt.word, attempt.is_right))
+      }
+
+      for _ in 0..rng.below(4) { today.push(:drill(sounds[rng.below(sounds.size)])) }
+      for _ in 0..rng.below(3) { today.push(:story(rng.below(stories.size))) }
+    }
+
+    if at == switch_day { today.push(:switch) }
+    rng.shuffle(edit today)
+    for says in today { lines.push(Line { day: at, says }) }
+  }
+
+  lines
+}
+
+pub fn assess(stories: [Story], allowance: Int, lines: [Line]) -> Assessment {
+  last_day = lines.last()?.day else 0
+  switch_line = lines.first_where(line => line.says is :switch)
+  switch_day = switch_line?.day else last_day
+
+  var old_rules = PlainOldRules {}, opened_on = Map<Int, Day>()
+  for day in 0..=switch_day {
+    for line in lines {
+      if line.day == day and line.says is :tried(word, is_right) {
+        old_rules.record(word, is_right, day)
+      }
+    }
+
+    for position in samples.ready(stories, old_rules.mastered(), allowance) {
+      if not opened_on.has(position) { opened_on[position] = day }
+    }
+  }
+
+  kept = Set.of(opened_on.keys())
+  var rules = PlainNewRules.take_over(old_rules.sounds(), switch_day), causes = List<Sound>()
+  for day in switch_day + 1..=last_day {
+    today = lines.filter(line => line.day == day).map(line => line.says)
+    rules.choose(today.filter_map(says => if says is :drill(sound) { sound } else { none }), day)
+    for says in today {
+      :tried(word, is_right) = says else continue
+      if not is_right and not rules.tried.has((day, word.text)) { causes.push(rules.cause(word)) }
+      rules.record(word, is_right, day)
+    }
+
+    for position in samples.ready(stories, rules.mastered(), allowance) {
+      if not opened_on.has(position) { opened_on[position] = day }
+    }
+  }
+
+  met = Set.of(words_in(lines).flat_map(word => word.sounds)).keys()
+  mastered = met.filter(sound => rules.mastered().has(sound))
+  Assessment {
+    switch: Switch {
+      day: switch_day,
+      is_preview: switch_line is none,
+      handover: Handover { open_before: kept, open_after: kept },
+      mastered_before: Set.of(old_rules.mastered()),
+    },
+    mastered,
+    to_master_again: met.filter(
+      sound => old_rules.mastered().has(sound) and not mastered.has(sound)
+    ),
+    waiting: met.filter(sound => rules.waiting.has(sound)),
+    blamed: most_first(causes, met),
+    stories: List.filled_by(stories.size, at => {
+      status_of(stories[at], opened_on.get(at), mastered, allowance)
+    }),
+  }
+}
+
+fn words_in(lines: [Line]) -> List<Word> {
+  lines.filter_map(line => if line.says is :tried(word, _) { word } else { none })
+}
+
+fn most_first(causes: [Sound], met: [Sound]) -> List<Blame> {
+  var blamed = List<Blame>()
+  for count in reverse 1..causes.size + 1 {
+    for sound in met {
+      if causes.count(cause => cause == sound) == count { blamed.push(Blame { sound, count }) }
+    }
+  }
+
+  blamed
+}
+
+fn status_of(story: Story, opened_on: Day?, mastered: [Sound], allowance: Int) -> StoryStatus {
+  unmastered = Set.of(story.words.flat_map(word => word.sounds)).difference(Set.of(mastered)).keys()
+  if opened_on is some(day) { return StoryStatus { access: :open(day), unmastered } }
+
+  var to_go = 0
+  while samples.ready([story], mastered + unmastered[..to_go], allowance).is_empty() { to_go += 1 }
+  StoryStatus { access: :locked(to_go), unmastered }
+}
