@@ -2,17 +2,23 @@ import ./plain_child { Line }
 import ./samples
 
 type Allowance = Int where 0 <= it <= 5
+type DaysLater = Int where 1 <= it <= 20
 
-fn assess_text(text: Str, allowance: Size = 2) -> Assessment {
+fn assess_text(text: Str, allowance: Size = 2, next_day: PlannedDay = 1000) -> Assessment {
   stories = samples.stories()
-  assess(stories, allowance, reading_record.parse(text, stories.size))
+  assess(stories, allowance, reading_record.parse(text, stories.size), next_day)
 }
 
-test "an assessment agrees with the plain version's" (seed: Int, allowance: Allowance) {
+test "an assessment agrees with the plain version's" (
+  seed: Int,
+  allowance: Allowance,
+  days_later: DaysLater,
+) {
   set_time_limit(120s)
   lines = plain_child.made_up_record(samples.stories(), seed)
-  expect assess_text(plain_child.text_of(lines), allowance)
-    == plain_child.assess(samples.stories(), allowance, lines)
+  next_day = (lines.last()?.day else 0) + days_later
+  expect assess_text(plain_child.text_of(lines), allowance, next_day)
+    == plain_child.assess(samples.stories(), allowance, lines, next_day)
 }
 
 // A record that's cut before its switch is previewed, so this covers adding the switch too.
@@ -56,4 +62,48 @@ test "only a later day's drill ends a wait" {
 test "only a misread first try is blamed" {
   assessment = assess_text("0 switch\n1 right a\n1 wrong a I I\n2 wrong I")
   expect assessment.blamed == [Blame { sound: "igh", count: 2 }]
+}
+
+fn Assessment.words_for(self, sound: Str) -> List<Text>? {
+  drill = try @next.drills.first_where(drill => drill.sound == sound)
+  drill.words.map(word => word.text)
+}
+
+test "the record's words are only for a sound that the stories reached so far don't have" {
+  // The second story has zip, but the first is still locked.
+  assessment = assess_text("1 wrong Zap fizz zap\n1 switch\n2 wrong buzz", next_day: 3)
+  expect assessment.words_for("z") == ["zap", "fizz", "buzz"]
+  expect assessment.words_for("a") == ["pat", "sat", "tap"]
+}
+
+test "a story's words take over from the record's once it's reached" {
+  expect assess_text("1 wrong buzz\n2 right pat pat pat pat pat").words_for("z") == ["zip"]
+}
+
+test "a story that was read while it was locked has still been read" {
+  opens_two = "2 right pats pats pats pats pats tin tin tin tin tin"
+  expect assess_text(opens_two, 0).next.story == 0
+  expect assess_text("1 story 1\n{opens_two}", 0).next.story == 2
+}
+
+test "a sitting can be planned for the day after the last that a record can have" {
+  switch = each("", "0 switch\n")
+  assessment = assess_text("{switch}2000000 wrong buzz", next_day: 2_000_001)
+  expect assessment.next.drills.map(drill => drill.sound) == ["b", "u", "z", "p", "a"]
+}
+
+test "a child who follows the advice has every waiting sound drilled within ten sittings" {
+  // Misreading every word of the course each day keeps all 39 sounds in the queue.
+  set_time_limit(120s)
+  stories = course.built_in()
+  words = Set.of(stories.flat_map(story => story.words.map(word => word.text))).keys().join(" ")
+  var text = "0 switch\n1 wrong {words}\n", waits = Map<Sound, Int>()
+  for day in 2..=22 {
+    assessment = assess(stories, 2, reading_record.parse(text, stories.size), day)
+    drilled = assessment.next.drills.map(drill => drill.sound)
+    for sound in assessment.waiting { waits.increment(sound) }
+    waits.retain((sound, _) => not drilled.has(sound))
+    expect waits.all((_, sittings) => sittings < 10)
+    text.add("{day} wrong {words}\n{day} drill {drilled.join(" ")}\n")
+  }
 }

@@ -1,7 +1,7 @@
 // Plans a sitting's practice. Both tutors use this plan, so any difference in practice comes from
 // what they call mastered and due.
 import ./course { Story }
-import ./old_tutor { Day, Sound, Word }
+import ./old_tutor { PlannedDay, Sound, Word }
 
 const reviews_per_sitting = 4
 const new_sounds_per_sitting = 2
@@ -19,14 +19,32 @@ pub type WordBank { words_with: Map<Sound, List<Word>> = Map(), seen: Set<Text> 
 pub fn WordBank.new() -> WordBank { WordBank {} }
 
 pub fn WordBank.add(edit self, story: Story) {
-  for word in story.words {
-    if not @seen.add(word.text) { continue }
-    for sound in Set.of(word.sounds) { @words_with.get_or_insert(sound, []).push(word) }
+  for word in story.words { @add_word(word) }
+}
+
+pub fn WordBank.add_word(edit self, word: Word) {
+  if not @seen.add(word.text) { return }
+  for sound in Set.of(word.sounds) { @words_with.get_or_insert(sound, []).push(word) }
+}
+
+// Each sound that has no word here gets those of `spare`. This is for one sitting's plan, since
+// the spare words would stay when a later story brought the sound.
+pub fn WordBank.with_gaps_filled(self, spare: WordBank) -> WordBank {
+  var bank = copy self
+  for sound, words in spare.words_with {
+    if not bank.words_with.has(sound) { bank.words_with[sound] = words }
   }
+
+  bank
 }
 
 // Reviews what's due, and then works toward the next story, which has to be in the bank.
-pub fn plan(bank: WordBank, advice: Advice, next_story: read Story?, day: Day) -> List<Drill> {
+pub fn plan(
+  bank: WordBank,
+  advice: Advice,
+  next_story: read Story?,
+  day: PlannedDay,
+) -> List<Drill> {
   // Rule 6 of NOTES.md rests on this.
   claim every at in 0..min(advice.due.size, 4) { result.get(at)?.sound == advice.due[at] }
 
@@ -42,7 +60,7 @@ pub fn plan(bank: WordBank, advice: Advice, next_story: read Story?, day: Day) -
 
 // Finds the words with the fewest unmastered sounds, and all that tie with them. These take turns
 // from day to day.
-fn easiest(words: [Word], mastered: Set<Sound>, day: Day) -> List<Word> {
+fn easiest(words: [Word], mastered: Set<Sound>, day: PlannedDay) -> List<Word> {
   count = min(words_per_drill, words.size)
   cutoff = words.map(word => difficulty(word, mastered)).sorted()[count - 1]
   easy = words.filter(word => difficulty(word, mastered) <= cutoff)

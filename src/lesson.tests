@@ -22,7 +22,7 @@ test "four reviews come first, and then two sounds for the next story" {
   expect plan(bank_of(sample()), advice, none, 1).map(drill => drill.sound) == sounds_in("p a t i")
 }
 
-fn words_for(sound: Str, day: Day) -> List<Text> {
+fn words_for(sound: Str, day: PlannedDay) -> List<Text> {
   advice = Advice { mastered: Set.of(sounds_in("s t p")), due: [sound] }
   plan(bank_of(sample()), advice, none, day)[0].words.map(word => word.text)
 }

@@ -6,6 +6,9 @@ pub type Sound = Text
 // A day of the course, counted from 1. The limit keeps every date inside Python's calendar.
 pub type Day = Int where 0 <= it <= 2_000_000
 
+// A day that a sitting can be planned for, which may be the one after the last.
+pub type PlannedDay = Int where 0 <= it <= 2_000_001
+
 // The text is in lower case, and the sounds are in the order that they're read.
 pub data Word { text: Text, sounds: List<Sound> } where sounds.size > 0
 
@@ -30,7 +33,7 @@ pub port OldTutor {
   Streaks.start(story_sounds: [List<Sound>], allowance: Size) -> Streaks
   Streaks.record(edit self, word: Str, is_right: Bool, day: Day)
   Streaks.mastered_sounds(self) readonly -> List<Sound>
-  Streaks.due_sounds(self, day: Day) readonly -> List<Sound>
+  Streaks.due_sounds(self, day: PlannedDay) readonly -> List<Sound>
 
   // These two first unlock any story that has been earned.
   Streaks.open_stories(edit self) -> List<Int>

@@ -1,9 +1,10 @@
 // A plain version of following a record, written from the ticket. It visits every day, and uses the
-// plain rules in place of both tutors.
+// plain rules in place of both tutors. It shares only the word breakdown with the real one.
 import random
-import ./child { Assessment, Blame, StoryStatus, Switch }
+import ./child { Assessment, Blame, NextSitting, StoryStatus, Switch }
 import ./course { Story }
-import ./old_tutor { Day, Sound, Word }
+import ./lesson { Drill }
+import ./old_tutor { Day, PlannedDay, Sound, Word }
 import ./plain_new_rules { PlainNewRules }
 import ./plain_old_rules { PlainOldRules }
 import ./samples
@@ -51,7 +52,7 @@ pub fn made_up_record(stories: [Story], seed: Int) -> List<Line> {
   lines
 }
 
-pub fn assess(stories: [Story], allowance: Int, lines: [Line]) -> Assessment {
+pub fn assess(stories: [Story], allowance: Int, lines: [Line], next_day: PlannedDay) -> Assessment {
   last_day = lines.last()?.day else 0
   switch_line = lines.first_where(line => line.says is :switch)
   switch_day = switch_line?.day else last_day
@@ -103,7 +104,62 @@ pub fn assess(stories: [Story], allowance: Int, lines: [Line]) -> Assessment {
     stories: List.filled_by(stories.size, at => {
       status_of(stories[at], opened_on.get(at), mastered, allowance)
     }),
+    next: NextSitting {
+      day: next_day,
+      drills: drills_on(next_day, stories, opened_on, rules, words_in(lines)),
+      story: opened_on.keys().sorted().min_by(position => {
+        lines.last_where(line => line.says == :story(position))?.day else 0
+      }),
+    },
   }
+}
+
+fn first_locked_after(day: Int, opened_on: Map<Int, Day>) -> Int {
+  var position = 0
+  while opened_on.get(position) is some(opened) and opened <= day { position += 1 }
+  position
+}
+
+fn drills_on(
+  day: Int,
+  stories: [Story],
+  opened_on: Map<Int, Day>,
+  rules: PlainNewRules,
+  tried: [Word],
+) -> List<Drill> {
+  var reached = List<Word>()
+  for earlier in 0..day {
+    for position, story in stories {
+      if opened_on.get(position) == earlier { reached += story.words }
+    }
+
+    if stories.get(first_locked_after(earlier, opened_on)) is some(story) { reached += story.words }
+  }
+
+  mastered = rules.mastered()
+  var sounds = copy rules.due(day).first_items(4)
+  if stories.get(first_locked_after(day, opened_on)) is some(story) {
+    unmastered = story.sounds.keys().filter(sound => not mastered.has(sound))
+    sounds += unmastered.filter(sound => not sounds.has(sound)).first_items(2)
+  }
+
+  sounds.map(sound => {
+    source = if reached.any(word => word.sounds.has(sound)) { reached[..] } else { tried }
+    var words = List<Word>()
+    for word in source {
+      if word.sounds.has(sound) { words.push_unique(word) }
+    }
+
+    // A word is easy if fewer than three others are easier.
+    hardness = words.map(word => word.sounds.count(other => not mastered.has(other)))
+    var easy = List<Word>()
+    for at, word in words {
+      if hardness.count(other => other < hardness[at]) < 3 { easy.push(word) }
+    }
+
+    count = min(words.size, 3)
+    Drill { sound, words: List.filled_by(count, turn => easy[(day * count + turn) % easy.size]) }
+  })
 }
 
 fn words_in(lines: [Line]) -> List<Word> {

@@ -1,7 +1,7 @@
 // One child's progress under the new rules. All of a day's reading is one sitting.
 part repeating, waiting
 
-import ./old_tutor { Day, Record, Sound, Word }
+import ./old_tutor { Day, PlannedDay, Record, Sound, Word }
 import ./skill { Confidence, Gap, Skill, doubt, starting_confidence }
 
 pub type Progress {
@@ -149,7 +149,7 @@ fn Progress.confidence(self, sound: Str) -> Confidence {
 }
 
 // The longest overdue come first.
-pub fn Progress.due_sounds(self, day: Day) -> List<Sound> {
+pub fn Progress.due_sounds(self, day: PlannedDay) -> List<Sound> {
   claim every sound: Sound {
     result.has(sound) == (@skills.get(sound) is some(known) and known.review_day <= day)
   }

@@ -1,7 +1,7 @@
 // How far a child has got through the course, which is what their sittings are chosen from.
 import ./course { Story }
 import ./lesson { Advice, Drill, WordBank }
-import ./old_tutor { Day }
+import ./old_tutor { Day, PlannedDay }
 
 pub type Shelf {
   stories: [Story],
@@ -22,8 +22,13 @@ pub fn Shelf.reach(edit self, newly_open: Set<Int>, open: Set<Int>) {
   if @stories.get(@first_locked) is some(story) { @bank.add(story) }
 }
 
-pub fn Shelf.drills(self, advice: Advice, day: Day) -> List<Drill> {
+pub fn Shelf.drills(self, advice: Advice, day: PlannedDay) -> List<Drill> {
   lesson.plan(@bank, advice, @stories.get(@first_locked), day)
+}
+
+// A real child may be due to review a sound that they've only met outside these stories.
+pub fn Shelf.drills_with(self, spare: WordBank, advice: Advice, day: PlannedDay) -> List<Drill> {
+  lesson.plan(@bank.with_gaps_filled(spare), advice, @stories.get(@first_locked), day)
 }
 
 // The open story that has waited longest.

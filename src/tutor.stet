@@ -2,7 +2,7 @@
 import ./course { Story }
 import ./lesson { Advice }
 import ./new_tutor { NewTutor }
-import ./old_tutor { Day, Sound, Streaks, Word }
+import ./old_tutor { Day, PlannedDay, Sound, Streaks, Word }
 
 pub type Tutor = old_rules(Streaks) | new_rules(NewTutor)
 
@@ -15,7 +15,7 @@ pub spec fn Tutor.opened_by_new_rules(self) -> Set<Int>? {
   if self is :new_rules(rules) { rules.open_stories } else { none }
 }
 
-pub fn Tutor.advice(self, day: Day) -> Advice {
+pub fn Tutor.advice(self, day: PlannedDay) -> Advice {
   claim if self is :new_rules(rules) {
     result.due == rules.progress.due_sounds(day) and every sound: Sound {
       result.mastered.has(sound) == rules.progress.is_mastered(sound)
