@@ -1,17 +1,21 @@
 import cli
 import io
+import ./child
+import ./child_report
 import ./course { Story }
 import ./learner { Profile }
 import ./learner_report
-import ./old_tutor { Day, OldTutor }
+import ./old_tutor { Day, OldTutor, PlannedDay }
+import ./reading_record
 import ./report
 import ./trial { Plan }
 
-// Tries a reading tutor's old and new progress rules on invented learners.
+// Tries a reading tutor's old and new progress rules on invented learners, or on a real child.
 type Command =
-  | compare(Options)                 // compare every learner's stories and practice
-  | learner(name: Profile, Options)  // follow one learner, story by story and day by day
-  | sounds(words: Words)             // break words into the listed sounds
+  | compare(Options)                       // compare every learner's stories and practice
+  | learner(name: Profile, Options)        // follow one learner, story by story and day by day
+  | child(record: cli.File, ChildOptions)  // advise on one child, from a record of their reading
+  | sounds(words: Words)                   // break words into the listed sounds
 
 type Words = List<Text> where it.size > 0
 
@@ -23,8 +27,23 @@ data Options {
   seed: Int = 1,       // changes the learners' luck
 } where (switch_after else 0) <= days, "--switch-after is past the last day"
 
+data ChildOptions {
+  stories: cli.File?,  // use these stories in place of the built-in ones
+  allow: Size = 2,     // how many unmastered sounds a new story may have
+  on: PlannedDay?,     // the day of the next sitting (default: the day after the record's last)
+}
+
 Command is cli.Cli
 Options is cli.Cli { switch_after as "--switch-after DAY" }
+ChildOptions is cli.Cli { on as "--on DAY" }
+
+data BadRecord { name: Text, line: reading_record.BadLine }
+
+BadRecord is Shown {
+  fn text(self) -> LogLine { "{@name}: line {@line.line_number}: {@line.problem}" }
+}
+
+data OnTooEarly { last_day: Day }
 
 fn Options.plan(self) -> Plan {
   claim result.days == @days and result.allowance == @allow and result.seed == @seed
@@ -36,13 +55,28 @@ fn Options.plan(self) -> Plan {
   Plan { days: @days, switch_day: @switch_after else (@days / 2), allowance: @allow, seed: @seed }
 }
 
-fn Options.read_stories(self) -> List<Story> {
+fn read_stories(file: cli.File?) -> List<Story> {
   // The whole file is parsed.
   claim before course.parse(text) {
-    @stories is none or (last io.read_text returned contents and text == contents)
+    file is none or (last io.read_text returned contents and text == contents)
   }
 
-  if @stories is some(file) { course.parse(io.read_text(file.path())) } else { course.built_in() }
+  if file is some(given) { course.parse(io.read_text(given.path())) } else { course.built_in() }
+}
+
+fn advise(record: cli.File, options: ChildOptions) -> Text {
+  stories = read_stories(options.stories)
+
+  // A byte that isn't UTF-8 becomes a character that's refused, so its line can be named.
+  text = io.read(record.path()).utf8_lossy()
+  entries = reading_record.parse(text, stories.size) catch line {
+    fail BadRecord { name: record.text(), line }
+  }
+
+  last_day = reading_record.last_day(entries)
+  next_day: PlannedDay = options.on else (last_day + 1)
+  if next_day <= last_day { fail OnTooEarly { last_day } }
+  child_report.describe(stories, child.assess(stories, options.allow, entries, next_day))
 }
 
 fn output_of(command: Command) -> Text {
@@ -50,7 +84,7 @@ fn output_of(command: Command) -> Text {
   claim before trial.run(plan: used) {
     match command {
       :compare(options) | :learner(_, options) => used == options.plan()
-      :sounds(_) => false
+      :child(_, _) | :sounds(_) => false
     }
   }
 
@@ -60,9 +94,10 @@ fn output_of(command: Command) -> Text {
   }
 
   match command {
-    :compare(options) => report.comparison(options.read_stories(), options.plan())
+    :compare(options) => report.comparison(read_stories(options.stories), options.plan())
     :learner(profile, options) =>
-      learner_report.describe(options.read_stories(), options.plan(), profile)
+      learner_report.describe(read_stories(options.stories), options.plan(), profile)
+    :child(record, options) => advise(record, options)
     :sounds(words) => OldTutor.break_into_words(words.join(" "))
       .map(word => "{word.text}: {word.sounds.join(" ")}\n")
       .join("")
@@ -71,7 +106,15 @@ fn output_of(command: Command) -> Text {
 
 fn main() -> u8 {
   command = cli.read<Command>("nextstory") catch e { return cli.report(e) }
-  output = output_of(command) catch e { return io.report(1, "nextstory: {e}") }
+  output = output_of(command) catch e {
+    if e is OnTooEarly(early) {
+      message: LogLine = "--on has to be after the record's last day, which is {early.last_day}"
+      return cli.report(cli.invalid("nextstory", message))
+    }
+
+    return io.report(1, "nextstory: {e}")
+  }
+
   io.write_stdout(output) catch e { return io.report(1, "nextstory: output was lost: {e}") }
   0
 }

@@ -142,3 +142,120 @@ test "learner reads a file of stories, and says what's wrong with one" {
   expect Log.lines == ["nextstory: there are no stories", "nextstory: the story One has no words"]
   expect run("learner ada --stories mine") == 0 and Stdout.out.contains("\n1 story over 60 days")
 }
+
+// The owner gave these too.
+const expected_preview: [u8] = embed "expected/child_preview.txt"
+const expected_switched: [u8] = embed "expected/child_switched.txt"
+const expected_own_words: [u8] = embed "expected/child_own_words.txt"
+const expected_empty: [u8] = embed "expected/child_empty.txt"
+const expected_eli_record: [u8] = embed "expected/eli_record.txt"
+const expected_eli_advice: [u8] = embed "expected/child_eli.txt"
+
+const pat_tin_and_ship =
+  "# Pat\nPat sat. Tap, tap!\n# Tin\nIt is a tin. Pat sits in it.\n# Ship\nPat is in a ship.\n"
+
+const at_and_sat = "# At\nAt.\n# Sat\nPat sat.\n"
+
+fn run_child(record: [u8], options: Str = "", stories: Str = pat_tin_and_ship) -> u8 {
+  Fs.files["record.txt"] = copy record
+  Fs.files["mine"] = copy stories.bytes
+  run("child record.txt --stories mine {options}")
+}
+
+test "child previews the handover if the record has no switch" {
+  record = """
+    # Under the old tutor
+    1 right Pat pat PAT! pat pat
+
+    2 story 1
+    2 right tin tin tin tin tin
+    2 wrong tin
+    """
+
+  expect run_child(record) == 0 and Stdout.out == expected_preview
+}
+
+test "child follows the new rules after the switch" {
+  record = """
+    1 right pat pat pat pat pat
+    1 switch
+    1 right sat
+    2 story 1
+    2 right Pat sat. Tap, tap!
+    2 wrong tin
+    2 right tin tin
+    3 right it
+    3 wrong is
+    3 drill i
+    3 wrong is
+    3 right in sat
+    4 wrong ship
+    4 wrong in
+    4 right pat
+    """
+
+  expect run_child(record, each("", "--on 5")) == 0 and Stdout.out == expected_switched
+}
+
+test "child drills a sound from outside the stories in the record's own words" {
+  record = """
+    0 switch
+    1 right zip buzz
+    1 wrong fizz
+    2 story 2
+    2 drill z f
+    2 right zip
+    2 wrong buzz
+    """
+
+  expect run_child(record, "--on 9") == 0 and Stdout.out == expected_own_words
+}
+
+test "child starts an empty record on the built-in stories" {
+  Fs.files["record.txt"] = []
+  expect run("child record.txt") == 0 and Stdout.out == expected_empty
+}
+
+test "child advises on Eli's record" {
+  expect run_child(expected_eli_record, stories: at_and_sat) == 0
+  expect Stdout.out == expected_eli_advice
+}
+
+test "a story with nothing left to master, and a sitting with nothing to drill" {
+  record = "0 switch\n1 right at ta tat att\n2 right at ta tat att\n"
+  expect run_child(record, "--allow 0", "# At\nAt.") == 0
+  expect Stdout.out.ends_with(
+    "\n\n1. At: open since day 2. Unmastered: -\n\nNext sitting: day 3\nRead: 1. At\n"
+  )
+}
+
+test "child names the record and its first bad line" {
+  expect run_child("1 right pat\n\n# Tuesday\n2 drill s a\n1 wrong sat\n2 drill c\n") == 1
+  expect Log.lines == [`nextstory: "record.txt": line 5: the days can't go back`]
+  expect Stdout.out == ""
+}
+
+test "child names a line that isn't UTF-8, unless it's a comment" {
+  e_acute: List<u8> = [0xe9]
+  expect run_child(concat(["# Zo", e_acute, "\n1 right caf", e_acute])) == 1 and Stdout.out == ""
+  expect Log.lines
+    == ["nextstory: \"record.txt\": line 2: \"caf\u{fffd}\" can't be broken into the listed sounds"]
+}
+
+test "child says if the record is missing" {
+  expect run("child lost") == 1 and Log.lines == [`nextstory: "lost": no such file or folder`]
+}
+
+test "child refuses a day that isn't after the record's last, or is past the limit" {
+  expect run_child("1 right pat\n4 switch\n", "--on {each(-1, 0, 4, 2_000_002)}") == 2
+  expect Stdout.out == "" and Log.lines[0].contains("--on")
+}
+
+test "child plans the day after the last that a record can have" {
+  expect run_child("2000000 wrong pat", each("", "--on 2000001")) == 0
+  expect Stdout.out.contains("\nNext sitting: day 2000001\nDrill p: ")
+}
+
+test "child takes none of the invented learners' options" {
+  expect run_child("", each("--days 5", "--switch-after 0", "--seed 2")) == 2 and Stdout.out == ""
+}
