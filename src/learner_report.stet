@@ -70,3 +70,9 @@ pub fn describe(stories: [Story], plan: Plan, profile: Profile) -> Text {
       + sitting_table(stories, switched.sittings[split..]),
   ].join("\n")
 }
+
+// The switched track, in the form that `child` reads.
+pub fn record(stories: [Story], plan: Plan, profile: Profile) -> Text {
+  diary = trial.run(stories, plan, profile, :switched, keeps_record: true)
+  diary.record?.text else panic("the record was asked for")
+}

@@ -12,8 +12,9 @@ import ./trial { Plan }
 
 // Tries a reading tutor's old and new progress rules on invented learners, or on a real child.
 type Command =
-  | compare(Options)                       // compare every learner's stories and practice
-  | learner(name: Profile, Options)        // follow one learner, story by story and day by day
+  | compare(Options)  // compare every learner's stories and practice
+  // follow one learner, story by story and day by day
+  | learner(name: Profile, Options, LearnerOptions)
   | child(record: cli.File, ChildOptions)  // advise on one child, from a record of their reading
   | sounds(words: Words)                   // break words into the listed sounds
 
@@ -27,6 +28,10 @@ data Options {
   seed: Int = 1,       // changes the learners' luck
 } where (switch_after else 0) <= days, "--switch-after is past the last day"
 
+data LearnerOptions {
+  record: Bool,  // print the switched track's record in place of the report
+}
+
 data ChildOptions {
   stories: cli.File?,  // use these stories in place of the built-in ones
   allow: Size = 2,     // how many unmastered sounds a new story may have
@@ -35,6 +40,7 @@ data ChildOptions {
 
 Command is cli.Cli
 Options is cli.Cli { switch_after as "--switch-after DAY" }
+LearnerOptions is cli.Cli
 ChildOptions is cli.Cli { on as "--on DAY" }
 
 data BadRecord { name: Text, line: reading_record.BadLine }
@@ -83,7 +89,7 @@ fn output_of(command: Command) -> Text {
   // Every learner is run by the plan that the command line asked for.
   claim before trial.run(plan: used) {
     match command {
-      :compare(options) | :learner(_, options) => used == options.plan()
+      :compare(options) | :learner(_, options, _) => used == options.plan()
       :child(_, _) | :sounds(_) => false
     }
   }
@@ -95,7 +101,9 @@ fn output_of(command: Command) -> Text {
 
   match command {
     :compare(options) => report.comparison(read_stories(options.stories), options.plan())
-    :learner(profile, options) =>
+    :learner(profile, options, learner_options) if learner_options.record =>
+      learner_report.record(read_stories(options.stories), options.plan(), profile)
+    :learner(profile, options, _) =>
       learner_report.describe(read_stories(options.stories), options.plan(), profile)
     :child(record, options) => advise(record, options)
     :sounds(words) => OldTutor.break_into_words(words.join(" "))

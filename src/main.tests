@@ -259,3 +259,25 @@ test "child plans the day after the last that a record can have" {
 test "child takes none of the invented learners' options" {
   expect run_child("", each("--days 5", "--switch-after 0", "--seed 2")) == 2 and Stdout.out == ""
 }
+
+test "learner prints its record in place of the report" {
+  Fs.files["mine"] = copy at_and_sat.bytes
+  expect run("learner eli --record --stories mine --days 3 --switch-after 1") == 0
+  expect Stdout.out == expected_eli_record
+}
+
+test "a record has its switch on a day with no sitting" {
+  (options, ending) =
+    each(("--days 0", "0 switch\n"), ("--days 30 --switch-after 25", "\n25 switch\n"))
+  expect run("learner fay --record {options}") == 0 and Stdout.out.ends_with(ending)
+}
+
+test "a sitting with no drills has no drill line" {
+  Fs.files["mine"] = copy "# At\nAt.".bytes
+  expect run("learner ada --record --stories mine --days 1") == 0
+  expect Stdout.out == "0 switch\n1 story 1\n1 wrong at\n"
+}
+
+test "only learner prints a record" {
+  expect run("{each("compare", "child mine")} --record") == 2 and Stdout.out == ""
+}

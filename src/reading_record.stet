@@ -125,3 +125,22 @@ fn Entry.add(edit self, event: Event) {
     :switch => @has_switch = true
   }
 }
+
+// Writes an invented learner's record, a line at a time.
+pub type Writer { pub readonly text: Text = "" }
+
+pub fn Writer.new() -> Writer { Writer {} }
+
+pub fn Writer.add_drills(edit self, sounds: [Sound], day: Day) {
+  if not sounds.is_empty() { @text.add("{day} drill {sounds.join(" ")}\n") }
+}
+
+pub fn Writer.add_try(edit self, word: Word, is_right: Bool, day: Day) {
+  @text.add("{day} {if is_right { "right" } else { "wrong" }} {word.text}\n")
+}
+
+pub fn Writer.add_story(edit self, position: Int, day: Day) {
+  @text.add("{day} story {position + 1}\n")
+}
+
+pub fn Writer.add_switch(edit self, day: Day) { @text.add("{day} switch\n") }

@@ -4,6 +4,7 @@ import ./learner { Learner, Profile }
 import ./new_tutor { NewTutor }
 import ./old_tutor { Day, Record, Sound, Streaks, Word }
 import ./progress { Progress }
+import ./reading_record { Writer }
 import ./shelf { Shelf }
 import ./tutor { Handover, Tutor }
 
@@ -36,6 +37,7 @@ pub data Diary {
   openings: Map<Int, Opening> = Map(),  // by the story's position
   open_stories: Set<Int> = Set(),
   handover: Handover? = none,
+  record: Writer? = none,  // only if it's asked for, since it has a line for every try
 }
 
 type Trial {
@@ -45,11 +47,17 @@ type Trial {
   learner: Learner,
   tutor: Tutor,
   shelf: Shelf,
-  diary: Diary = Diary {},
+  diary: Diary,
 }
 
 // Every track has the same seed, so the old and the switched are identical until the switch.
-pub fn run(stories: [Story], plan: Plan, profile: Profile, track: Track) -> Diary {
+pub fn run(
+  stories: [Story],
+  plan: Plan,
+  profile: Profile,
+  track: Track,
+  keeps_record: Bool = false,
+) -> Diary {
   // Each day passes once, in order, and stories are only ever offered by the plan's allowance.
   claim Trial.pass_day.calls.size == plan.days + 1
   claim before Trial.pass_day(trial, day, followed) {
@@ -86,6 +94,7 @@ pub fn run(stories: [Story], plan: Plan, profile: Profile, track: Track) -> Diar
     learner: Learner.new(profile, plan.seed),
     tutor,
     shelf: Shelf.new(stories),
+    diary: Diary { record: if keeps_record { Writer.new() } else { none } },
   }
 
   for day in 0..plan.days + 1 {
@@ -163,7 +172,9 @@ fn Trial.sit(edit self, day: Day) {
   }
 
   drills = @shelf.drills(@tutor.advice(day), day)
-  @tutor.start_drills(drills.map(drill => drill.sound), day)
+  drilled = drills.map(drill => drill.sound)
+  @tutor.start_drills(drilled, day)
+  if edit @diary.record is some(writer) { writer.add_drills(drilled, day) }
 
   var sitting = Sitting { day }
   for at, drill in drills {
@@ -179,6 +190,7 @@ fn Trial.sit(edit self, day: Day) {
   if @shelf.story_to_read(@diary.open_stories) is some(position) {
     sitting.story = position
     @shelf.mark_read(position, day)
+    if edit @diary.record is some(writer) { writer.add_story(position, day) }
     @read_each(@stories[position].words, 1, edit sitting)
   }
 
@@ -217,6 +229,7 @@ fn Trial.read(edit self, word: Word, edit sitting: Sitting) {
   }
 
   @tutor.record(word, reading is :right, sitting.day)
+  if edit @diary.record is some(writer) { writer.add_try(word, reading is :right, sitting.day) }
 }
 
 fn Trial.offer_stories(edit self, day: Day) {
@@ -253,4 +266,5 @@ fn Trial.hand_over(edit self, day: Day) {
   @tutor.hand_over(open_before, day)
   @offer_stories(day)
   @diary.handover = Handover { open_before, open_after: @diary.open_stories }
+  if edit @diary.record is some(writer) { writer.add_switch(day) }
 }

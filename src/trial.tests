@@ -1,3 +1,4 @@
+import ./child
 import ./plain_trial
 import ./samples
 
@@ -137,4 +138,55 @@ test "a sound that's blamed for a first try is drilled within the next ten sitti
       }
     }
   }
+}
+
+fn Diary.entries(self, stories: [Story]) -> List<reading_record.Entry> {
+  reading_record.parse(@record?.text else panic("it has a record"), stories.size)
+}
+
+// Rule 8 of NOTES.md. The next sitting is found by running the same learner for longer.
+fn expect_record_to_replay(stories: [Story], plan: Plan, profile: Profile) {
+  var next_day: Day = plan.days + 1
+  while not profile.attends(next_day) { next_day += 1 }
+  diary = run(stories, plan, profile, :switched, keeps_record: true)
+  longer = run(stories, Plan { ..plan, days: next_day }, profile, :switched, keeps_record: true)
+  expect Diary { ..diary, record: none } == run(stories, plan, profile, :switched)
+
+  assessment = child.assess(stories, plan.allowance, diary.entries(stories), next_day)
+  expect assessment.switch.day == plan.switch_day and assessment.switch.handover == diary.handover
+  for position, status in assessment.stories {
+    opened_on: Day? = if status.access is :open(day) { day } else { none }
+    expect opened_on == diary.openings.get(position)?.day
+  }
+
+  advised = assessment.next
+  sitting = longer.sittings[longer.sittings.size - 1]
+  expect advised.day == sitting.day and advised.story == sitting.story
+  expect advised.drills.map(drill => drill.sound)
+    == sitting.practice.map(practice => practice.sound)
+
+  var words =
+    advised.drills.flat_map(drill => drill.words.flat_map(word => List.filled(profile.tries, word)))
+  if advised.story is some(position) { words += stories[position].words }
+  expect longer.entries(stories).last()?.tries.map(attempt => attempt.word) == words
+}
+
+test "a learner's record gives their opening days, and the sitting that they'd have had next" (
+  profile: Profile,
+  switch_day: SwitchDay,
+  days_after: SwitchDay,
+  allowance: Allowance,
+  seed: Int,
+) {
+  set_time_limit(120s)
+  plan = Plan { days: switch_day + days_after, switch_day, allowance, seed }
+  expect_record_to_replay(samples.stories(), plan, profile)
+}
+
+// Fay is away from day 22 to day 35.
+test "a learner's record does so on the built-in course" {
+  set_time_limit(120s)
+  (days, switch_day) = each((0, 0), (30, 30), (25, 10), (60, 30))
+  plan = Plan { days, switch_day, allowance: 2, seed: 1 }
+  expect_record_to_replay(course.built_in(), plan, each(Profile.all))
 }
