@@ -35,6 +35,10 @@ type Child {
   blames: Map<Sound, Int> = Map(),
   switch: Switch? = none,
 }
+  // Rule 9 of NOTES.md: nothing locks a story again, or changes the day that it opened.
+  claim every method {
+    every position, day in old @opened_on { @opened_on.get(position) == day }
+  }
 
 // The entries are those of `reading_record.parse`. A day with none can't open a story, since only
 // reading changes what's mastered.
@@ -46,6 +50,23 @@ pub fn assess(
 ) -> Assessment {
   require next_day > reading_record.last_day(entries)
 
+  // Each of the record's days passes once, in order, with these stories and this allowance.
+  claim Child.pass_day.calls.size == entries.size
+  claim before Child.pass_day(child, entry) {
+    entries.get(Child.pass_day.calls.size) == entry
+      and child.allowance == allowance
+      and child.stories == stories
+  }
+
+  // The new rules are in force on just the days after the switch.
+  claim before Child.pass_day(child, _) {
+    (child.tutor is :new_rules(_))
+      == entries[..Child.pass_day.calls.size].any(earlier => earlier.has_switch)
+  }
+
+  // Only a record's drills end a wait.
+  claim never uses Progress.start_drills except [Child.pass_day]
+
   tutor = Tutor.start_old_rules(stories, allowance)
   var child = Child { stories, allowance, tutor, shelf: Shelf.new(stories) }
   for entry in entries { child.pass_day(entry) }
@@ -56,9 +77,40 @@ pub fn assess(
   child.assessment(next_day)
 }
 
+// The new rules have offered the stories by the allowance, and just those have been given a day.
+spec fn Child.has_offered(self, open_before: Set<Int>, dated_before: Map<Int, Day>) -> Bool {
+  @tutor is :new_rules(rules)
+    and rules.has_offered(open_before, @stories, @allowance)
+    and every position: Int {
+      @opened_on.has(position) == (dated_before.has(position) or rules.open_stories.has(position))
+    }
+}
+
 fn Child.pass_day(edit self, entry: Entry) {
+  claim (@tutor is :new_rules(_)) == (old @tutor is :new_rules(_) or entry.has_switch)
+
+  // The day's drills count before its first word, and then each try is heard once, in order.
+  claim Tutor.start_drills.calls.size == 1
+  claim before Tutor.start_drills(_, sounds, day) { sounds == entry.drills and day == entry.day }
+  claim Tutor.record.calls.size == entry.tries.size
+  claim before Tutor.record(_, word, is_right, day) {
+    Tutor.start_drills called
+      and day == entry.day
+      and entry.tries.get(Tutor.record.calls.size) == Try { word, is_right }
+  }
+
+  // A story opens by what's mastered at the end of the day.
+  claim if old @tutor is :new_rules(before) { @has_offered(before.open_stories, old @opened_on) }
+
+  claim every position, day in @opened_on { (old @opened_on).has(position) or day == entry.day }
+
   @tutor.start_drills(entry.drills, entry.day)
-  for attempt in entry.tries { @hear(attempt, entry.day) }
+  for attempt in entry.tries {
+    invariant @tutor.opened_by_new_rules() == (old @tutor).opened_by_new_rules()
+
+    @hear(attempt, entry.day)
+  }
+
   for position in entry.stories_read { @shelf.mark_read(position, entry.day) }
   @offer_stories(entry.day)
   if entry.has_switch { @hand_over(entry.day, is_preview: false) }
@@ -76,6 +128,21 @@ fn Child.hear(edit self, attempt: Try, day: Day) {
 }
 
 fn Child.offer_stories(edit self, day: Day) {
+  claim match old @tutor {
+    :old_rules(_) => @tutor is :old_rules(_)
+    :new_rules(before) => @has_offered(before.open_stories, old @opened_on)
+  }
+
+  // Just the stories that the tutor offers are opened.
+  claim last Tutor.offer_stories returned open and every position: Int {
+    @opened_on.get(position)
+      == if (old @opened_on).has(position) or not open.has(position) {
+        (old @opened_on).get(position)
+      } else {
+        day
+      }
+  }
+
   open = @tutor.offer_stories(@stories, @allowance)
   newly_open = open.difference(@open_stories())
   for position in newly_open { @opened_on[position] = day }
@@ -86,6 +153,10 @@ fn Child.open_stories(self) -> Set<Int> { Set.of(@opened_on.keys()) }
 
 // This opens no story. If a preview did, adding a day to the record could lock it again.
 fn Child.hand_over(edit self, day: Day, is_preview: Bool) {
+  claim identical(@opened_on, old @opened_on)
+  claim @tutor is :new_rules(rules)
+    and if old @tutor is :new_rules(before) { identical(rules, before) }
+
   mastered_before = @tutor.advice(day).mastered
   open_before = @open_stories()
   @tutor.hand_over(open_before, day)
@@ -95,6 +166,33 @@ fn Child.hand_over(edit self, day: Day, is_preview: Bool) {
 }
 
 fn Child.assessment(self, next_day: PlannedDay) -> Assessment {
+  // Every story is listed, and is open since just the day that it opened.
+  claim result.stories.size == @stories.size
+  claim every position, status in result.stories {
+    match status.access {
+      :open(day) => @opened_on.get(position) == day
+      :locked(_) => not @opened_on.has(position)
+    }
+  }
+
+  // No waiting sound goes unreported.
+  claim @tutor is :new_rules(rules) and every sound: Sound {
+    result.waiting.has(sound) == rules.progress.is_waiting(sound)
+      and result.mastered.has(sound) == rules.progress.is_mastered(sound)
+  }
+
+  // The teacher is never told to read a locked story, or to read none if one is open.
+  claim match result.next.story {
+    some(position) => @opened_on.has(position)
+    none => @opened_on.is_empty()
+  }
+
+  // The drills begin with the four that are longest overdue, which rule 6 of NOTES.md rests on.
+  claim result.next.day == next_day and @tutor is :new_rules(rules) and {
+    due = rules.progress.due_sounds(next_day)
+    every at in 0..min(due.size, 4) { result.next.drills.get(at)?.sound == due[at] }
+  }
+
   (some(switch), :new_rules(rules)) = (@switch, @tutor) else panic("it follows the handover")
   progress = rules.progress
   met = progress.met_sounds()
@@ -122,6 +220,16 @@ fn Child.next_sitting(self, day: PlannedDay) -> NextSitting {
 }
 
 fn Child.status_of(self, position: Int, progress: Progress) -> StoryStatus {
+  claim every sound: Sound {
+    result.unmastered.has(sound)
+      == (@stories[position].sounds.has(sound) and not progress.is_mastered(sound))
+  }
+
+  // Mastering that many more would bring it just within the allowance.
+  claim if result.access is :locked(to_go) {
+    @stories[position].sounds.count(sound => not progress.is_mastered(sound)) - to_go == @allowance
+  }
+
   unmastered = @stories[position].sounds.keys().filter(sound => not progress.is_mastered(sound))
   access: Access = match @opened_on.get(position) {
     some(day) => :open(day)

@@ -71,6 +71,16 @@ fn read_stories(file: cli.File?) -> List<Story> {
 }
 
 fn advise(record: cli.File, options: ChildOptions) -> Text {
+  // The child is assessed on all that was parsed, by the options that the command line gave.
+  claim before child.assess(stories, allowance, entries, next_day) {
+    last course.parse returned parsed_stories
+      and identical(stories, parsed_stories[..])
+      and last reading_record.parse returned parsed
+      and entries == parsed
+      and allowance == options.allow
+      and next_day == (options.on else (reading_record.last_day(entries) + 1))
+  }
+
   stories = read_stories(options.stories)
 
   // A byte that isn't UTF-8 becomes a character that's refused, so its line can be named.

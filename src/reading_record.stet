@@ -48,11 +48,21 @@ pub Problem is Shown {
 // What a line says, after its day.
 type Event = tried(words: List<Word>, is_right: Bool) | drilled(List<Sound>) | story(Int) | switch
 
+spec fn is_in_order(entries: [Entry]) -> Bool {
+  entries.first()?.day == 0
+    and every at in 1..entries.size { entries[at - 1].day < entries[at].day }
+}
+
 // Returns an entry for day 0, and then one for each day that has a line.
 pub fn parse(text: Str, story_count: Int) -> List<Entry> {
+  // No day is split in two, which would count its drills late or open a story before its end.
+  claim if succeeds { is_in_order(result) }
+
   listed = OldTutor.listed_sounds()
   var entries: List<Entry> = [Entry { day: 0 }], has_switched = false
   for index, line in text.lines() {
+    invariant is_in_order(entries)
+
     if line.is_blank() or line.trim_start().starts_with("#") { continue }
 
     line_number = index + 1
