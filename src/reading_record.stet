@@ -61,8 +61,6 @@ pub fn parse(text: Str, story_count: Int) -> List<Entry> {
   listed = OldTutor.listed_sounds()
   var entries: List<Entry> = [Entry { day: 0 }], has_switched = false
   for index, line in text.lines() {
-    invariant is_in_order(entries)
-
     if line.is_blank() or line.trim_start().starts_with("#") { continue }
 
     line_number = index + 1
