@@ -2,7 +2,8 @@
 A reading app unlocks stories as a child masters the letter sounds in their words. This command
 replaces the progress rules of its older Python tutor, legacy/tutor.py, and still calls that to break
 words into sounds. It runs six invented learners through a course three ways (under the old rules,
-under the new ones, and switching midway), and compares the stories and practice that each gets.
+under the new ones, and switching midway), and compares the stories and practice that each gets. It
+also advises a teacher on one real child, from a record of their reading.
 
 | | Old rules, in Python | New rules |
 |-|-|-|
@@ -18,6 +19,7 @@ beside tmp/main.
     tmp/main compare                 # every learner, under each set of rules
     tmp/main compare --days 90 --switch-after 20 --allow 1 --seed 7
     tmp/main learner cleo            # one child's stories, drills and mistakes, day by day
+    tmp/main child mia.txt           # advice on a real child, from the record below
     tmp/main sounds night cake       # night: n igh t, and cake: k ai k
 
 Fourteen stories are built in. To use your own, start each with `#` and its title:
@@ -44,6 +46,64 @@ stories that she can't read yet. Eli makes careless slips, so they hold him back
 
 The learners are a made-up model, so these figures show how the rules behave, and aren't evidence
 about real children. The new rules can still open a story too early, as they do here for Cleo.
+
+## Keeping a record for a child
+Keep a text file for each child. Call their first day 1, and count every calendar day from there, even
+those with no reading. Start each line with its day, and never go back to an earlier one.
+
+| Write | When, on day 3 |
+|-|-|
+| `3 right Pat sat.` | The child read these words correctly, in this order |
+| `3 wrong tap` | They misread this word. Write down every try, in order, with any repeats |
+| `3 drill s a` | You drilled these sounds, named as `sounds` names them. Write the words that were tried too |
+| `3 story 2` | They read the second story. This only dates it, so write its words too |
+| `3 switch` | The new rules take over, after all of this day's reading. `0 switch` starts with them |
+
+Words needn't be in the course. Blank lines are skipped, and so are those that start with `#`, but a
+comment can't follow anything else. If a line is wrong, the command names it and prints no report.
+Here is mia.txt:
+
+    # Mia, from Monday 4 January
+    1 right pat pat pat pat pat
+    1 switch
+    2 drill s a
+    2 right sat at
+    2 wrong is
+    2 story 1
+    2 right Pat sat.
+
+With the two stories above, `tmp/main child mia.txt --stories tmp/mine.txt` prints:
+
+    Switched after day 1.
+    Stories kept open at the handover: 1 of 1.
+    Mastered: a t
+    To master again: p
+    Waiting for a drill: i
+    Blamed: i 1
+
+    1. Pat: open since day 1. Unmastered: p s
+    2. Ship: locked, 3 to go. Unmastered: p i s n sh
+
+    Next sitting: day 3
+    Drill p: pat ship
+    Drill a: pat sat a
+    Drill t: pat sat
+    Drill s: sat is
+    Drill i: is in ship
+    Drill n: in
+    Read: 1. Pat
+
+- `To master again` were mastered under the old rules at the handover, and aren't now. `Blamed` counts
+  the misread first tries that were put down to each sound since then.
+- Ship opens once Mia masters any 3 more of its sounds. Use the same `--stories` and `--allow` each time.
+- At the next sitting, do the drills, read the story and add the lines. Only a `drill` line ends a
+  sound's wait. If the sitting won't be on the day after the record's last, give its day, as in `--on 8`.
+- Leave out `switch` to see what the handover would do after the last day. The report then says
+  `Would switch`.
+- Finish a day's lines before you ask. The last day counts as ended, so adding a mistake to that same
+  day can take back a story that it had opened. Adding later days never does.
+
+For a longer example, `tmp/main learner cleo --record` prints the record of Cleo's switched track.
 
 ## What's proved
 These are about the new rules, and hold whatever Python answers. They cover runs that finish, and
@@ -75,25 +135,39 @@ don't rule out a crash.
   longest overdue first. Any date that a try sets is 1 to 16 days ahead. The doubling, the order of
   ties, each drill's words and the drills for the next story are only tested.
 - **A blamed sound keeps its place.** It's due on the day after its wait begins, and no reading ends
-  the wait, or changes its review date or gap. A sitting's drills, which begin with the first four due
-  sounds, end just their own waits before any word is read, and move those that were due to the next
-  day. No sound is waiting at the handover.
+  the wait, or changes its review date or gap. A sitting's drills end just their own waits before any
+  word is read, and move those that were due to the next day. An invented learner's begin with the first
+  four due sounds. No sound is waiting at the handover.
 - **A waiting sound is drilled within ten sittings,** whatever is read in them and however far apart
-  they are, for a child who has met at most 39 sounds (src/waiting.stet). That Python names no more than
-  39 is only tested.
+  they are, for a child who follows the advice and has met at most 39 sounds (src/waiting.stet). That
+  Python names no more than 39 is only tested.
 - **Waiting is no evidence.** Being chosen for a drill changes no confidence or mastery. A right
   reading, a share of the doubt and a blame each do the same to them, whether or not the sound is waiting.
 - **The simulation follows the command line.** It runs each day once, and switches after the day that's
   asked for. Each try reaches the new rules once, in that day's sitting, with a careless slip as a
   mistake.
+- **A real child's story keeps its opening day.** As a record is followed, no later day and no handover
+  locks a story or changes its day, and a handover opens none, even in a preview. That a longer record
+  is followed in the same way up to there, by Python too, is only tested.
+- **A record's days count once each, in order,** with the new rules in force on just those after the
+  switch. A day's drills come first, and then each try once. Under the new rules its stories then open
+  by the allowance. That each line of the file is read correctly, into its own day, is only tested.
+- **The advice matches the child's progress.** It has exactly the mastered and waiting sounds, and every
+  story, with its opening day or how many sounds it's over the allowance. The next sitting begins with the
+  first four sounds that are due on its day, and its story is an open one. The other lists, their order
+  and the printed text are only tested.
 
 ## What's only tested
 - The Python tutor's streaks, review dates, unlocking and export, and the new rules' confidence figures
   and review dates, are compared with plain versions (src/plain_*.tests) on generated reading.
 - A whole run is compared with a plain simulation: its drills, stories, mistakes, opening days and which
   were too early. The two share the invented learners and the lesson plan.
-- Those two parts, the word breakdown, refusing a damaged file of stories and the reports are tested
-  by examples.
+- A child's whole assessment, with the next sitting's words and story, is compared with a plain version
+  on generated records.
+- An invented learner's record gives their opening days and their next sitting, on generated runs. If
+  they'd be away the next day, as Fay can be, that takes `--on`.
+- The invented learners, the lesson plan, the word breakdown, refusing a damaged file of stories or a
+  bad record, and the reports are tested by examples.
 - src/expected/ keeps whole reports, including the figures above. The owner gave all but learner.txt,
   which is the program's own output.
 - In the default run the blame is right for 57% of the mistakes that a sound caused, where a random
