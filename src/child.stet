@@ -175,6 +175,9 @@ fn Child.assessment(self, next_day: PlannedDay) -> Assessment {
     }
   }
 
+  claim @tutor is :new_rules(rules)
+    and every position, status in result.stories { status == @status_of(position, rules.progress) }
+
   // No waiting sound goes unreported.
   claim @tutor is :new_rules(rules) and every sound: Sound {
     result.waiting.has(sound) == rules.progress.is_waiting(sound)
