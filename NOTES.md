@@ -1,16 +1,13 @@
 # Notes
 
 ## Open questions
-1. How should `child` show a sitting with no drills? No case has one. It prints no `Drill` line, and
-   not `Drill: -`.
-2. Is a line with only spaces or tabs before its `#` a comment, or "a later `#`"? It's skipped as a
-   comment, since a story's title may be indented too.
-3. A record can't say which days a child will miss. So while Fay is away, rule 8 holds only if `--on`
-   gives the day that she's back. Is that enough?
+1. Should a lower allowance lock a story that's already open? The ticket for `allow` lines says that
+   stories are "judged afresh", and "those over it have to wait". But rules 1 and 9 say that nothing
+   locks an open story, and the ticket doesn't name them. So it stays open, and only locked stories wait.
 
 ## Rules that must always hold
 1. The handover never locks a story that my child had open, and nothing locks it later.
-2. A newly offered story has no more unmastered sounds than are allowed.
+2. A newly offered story has no more unmastered sounds than are allowed on that day.
 3. Repeating one word in a single sitting can't establish mastery by itself, even if the repeating
    was done under the old tutor.
 4. A mistake is put down to one sound of the misread word, and costs no other sound its mastery.
@@ -20,12 +17,20 @@
    reviews a sitting.
 7. Waiting for a drill, or being chosen for one, never changes a sound's confidence or mastery by itself.
 8. An invented learner's record, with the same stories and allowance, gives the opening days of their
-   switched track, and the very sitting that they would have had next.
+   switched track, and the very sitting that they would have had next. After an absence, that takes `--on`.
 9. Adding later days to my child's record never locks a story, or changes the day that it opened.
+10. If my child's only `allow` line is `0 allow N`, I get the same report as with `--allow N` and no
+    such line.
+11. Changing the allowance never changes what my child has mastered, or which sounds are waiting for
+    a drill.
 
 ## Other rules
 - The allowance is 2 unmastered sounds, or `--allow N`. A story that was already open stays open even
   if it has more.
+- A record's `allow` line takes one number from 0 to 39, which is the allowance from its day until the
+  next such line, under either rules. `--allow` covers only the days before the first.
+- Only a day's last `allow` line counts. Wherever it stands, it counts before that day's stories open,
+  and so before its handover. `to go` counts by the latest allowance.
 - A sitting is all of one day's reading, so reopening the app doesn't start another.
 - Old reviews are daily until a streak of 5, then 2 days apart, 4 from a streak of 7, and 7 from 10.
 - New confidence in a sound starts at 40%, and a right reading closes a quarter of the gap to 100%.
@@ -59,12 +64,12 @@
   stands, and does nothing under the old rules. A `story` line only dates a reading, even of a locked story.
 - A record's handover follows all of the `switch` day's reading, or is previewed after the last day.
   Stories open on day 0 and at each day's end, by the rules in force. The last day counts as ended.
-- A record's days run from 1 (0 for `switch`) to 2,000,000, and never go back. A day or a story is
-  written in digits alone, and a line's kind and its sounds in lower case.
+- A record's days run from 1 (0 for `switch` or `allow`) to 2,000,000, and never go back. A day, a story
+  or an allowance is written in digits alone, and a line's kind and its sounds in lower case.
 - A record is refused at its first bad line, which is named. Bytes that aren't UTF-8 make a line bad,
-  unless it's a comment.
+  unless it's a comment. A comment's `#` may be indented.
 - `child` lists sounds in the order that the child met them. `Blamed` counts misread first tries since
-  the handover, most first, with ties in that order.
+  the handover, most first, with ties in that order. A sitting with no drills has no `Drill` line.
 - A real child's next sitting is chosen as an invented learner's is, under the new rules. A due sound
   that's in neither the open stories nor the first locked one takes its words from the record, in the
   order first tried. `--on` runs from the day after the record's last, which is the default, to 2,000,001.
