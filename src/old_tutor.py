@@ -28,6 +28,9 @@ class Streaks:
     def start(story_sounds, allowance):
         return Streaks(tutor.Progress(story_sounds, allowance))
 
+    def set_allowance(self, allowance):
+        self.progress.allowance = allowance
+
     def record(self, word, is_right, day):
         self.progress.record(word, is_right, DAY_ZERO + timedelta(day))
 

@@ -97,6 +97,17 @@ test "an export has the review dates, and a story that was earned a moment ago" 
   expect record.open_stories == [0]
 }
 
+test "a new allowance decides which stories unlock next, and changes nothing else" {
+  var streaks = after_repeating("sat", 5)
+  streaks.set_allowance(0)
+  before = streaks.export()
+  expect before.open_stories == [] and streaks.mastered_sounds() == ["s", "a", "t"]
+  streaks.set_allowance(3)
+  expect streaks.open_stories() == [0, 1]
+  streaks.set_allowance(0)
+  expect streaks.export() == Record { ..before, open_stories: [0, 1] }
+}
+
 test "the last day has a review date" {
   var streaks = after_repeating("a", 20)
   streaks.record("a", true, 2_000_000)
