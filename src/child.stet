@@ -40,8 +40,8 @@ type Child {
     every position, day in old @opened_on { @opened_on.get(position) == day }
   }
 
-// The entries are those of `reading_record.parse`. A day with none can't open a story, since only
-// reading changes what's mastered.
+// The entries are those of `reading_record.parse`, and the allowance holds until one replaces it.
+// A day with no entry can't open a story, since it changes neither mastery nor the allowance.
 pub fn assess(
   stories: [Story],
   allowance: Size,
@@ -112,6 +112,7 @@ fn Child.pass_day(edit self, entry: Entry) {
   }
 
   for position in entry.stories_read { @shelf.mark_read(position, entry.day) }
+  if entry.allowance is some(allowance) { @set_allowance(allowance) }
   @offer_stories(entry.day)
   if entry.has_switch { @hand_over(entry.day, is_preview: false) }
 }
@@ -125,6 +126,12 @@ fn Child.hear(edit self, attempt: Try, day: Day) {
 
   @tutor.record(attempt.word, attempt.is_right, day)
   @words_tried.add_word(attempt.word)
+}
+
+// A story that's open stays open, even if it's over the new allowance (rules 1 and 9 of NOTES.md).
+fn Child.set_allowance(edit self, allowance: Size) {
+  @allowance = allowance
+  @tutor.set_allowance(allowance)
 }
 
 fn Child.offer_stories(edit self, day: Day) {

@@ -48,6 +48,22 @@ test "the handover follows all of its day's reading" {
   expect assessment.waiting == [] and assessment.blamed == []
 }
 
+test "a lower allowance locks no open story, wherever the switch falls" {
+  record = each(
+    "1 allow 4\n2 allow 0",
+    "0 switch\n1 allow 4\n2 allow 0",
+    "1 allow 4\n1 switch\n2 allow 0",
+    "1 allow 4\n2 allow 0\n2 switch",
+    "1 allow 4\n2 allow 0\n3 switch",
+  )
+
+  assessment = assess_text(record)
+  expect assessment.stories.map(status => status.access)
+    == [:open(1), :locked(5), :locked(5), :locked(10)]
+  expect assessment.next.story == 0
+  expect assessment.switch.handover.open_after == assessment.switch.handover.open_before
+}
+
 test "repeating one word masters nothing, on either side of the handover" {
   repeats = "pat ".repeat(50)
   expect assess_text("1 right {repeats}\n1 switch\n2 right {repeats}").mastered == []

@@ -281,3 +281,57 @@ test "a sitting with no drills has no drill line" {
 test "only learner prints a record" {
   expect run("{each("compare", "child mine")} --record") == 2 and Stdout.out == ""
 }
+
+// The owner gave these too.
+const expected_allow_at_start: [u8] = embed "expected/allow_at_start.txt"
+const expected_allow_raised: [u8] = embed "expected/allow_raised.txt"
+const expected_allow_at_switch: [u8] = embed "expected/allow_at_switch.txt"
+const expected_allow_lowered: [u8] = embed "expected/allow_lowered.txt"
+const expected_allow_twice: [u8] = embed "expected/allow_twice.txt"
+const expected_allow_two_days: [u8] = embed "expected/allow_two_days.txt"
+
+test "an allow line on day 0 replaces --allow before any story opens" {
+  expect run_child("0 allow 4\n1 story 1\n1 right Pat sat.\n", "--allow 7") == 0
+  expect Stdout.out == expected_allow_at_start
+}
+
+test "a higher allowance opens a story on its day, under the new rules" {
+  record = """
+    1 right pat pat pat pat pat
+    1 switch
+    2 story 1
+    2 right Pat sat. Tap, tap!
+    5 allow 3
+    5 right pat
+    5 wrong tin
+    """
+
+  expect run_child(record) == 0 and Stdout.out == expected_allow_raised
+}
+
+test "an allow line counts before its day's handover, even if it follows the switch" {
+  expect run_child("1 right pat pat pat pat pat\n2 switch\n2 allow 3\n") == 0
+  expect Stdout.out == expected_allow_at_switch
+}
+
+test "a lower allowance makes a locked story wait, under the old rules" {
+  expect run_child("1 right pat pat pat pat pat\n1 allow 0\n2 right sat sat sat sat sat\n") == 0
+  expect Stdout.out == expected_allow_lowered
+}
+
+test "an allowance that's replaced on the same day opens nothing" {
+  expect run_child("1 story 1\n1 right Pat sat.\n3 allow 39\n3 allow 6\n", "--allow 4") == 0
+  expect Stdout.out == expected_allow_twice
+}
+
+test "an allowance holds until the next replaces it" {
+  expect run_child("0 switch\n1 allow 3\n1 right pat tap at\n2 right pat tap at\n4 allow 4\n") == 0
+  expect Stdout.out == expected_allow_two_days
+}
+
+test "child names a bad allow line" {
+  (record, line) = each(("1 right pat\n2 allow 40\n", 2), ("0 allow 1\n\n1 allow 2 3\n", 3))
+  expect run_child(record) == 1 and Stdout.out == ""
+  expect Log.lines
+    == ["nextstory: \"record.txt\": line {line}: expected one number of sounds, from 0 to 39"]
+}

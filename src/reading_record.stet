@@ -4,12 +4,16 @@ import ./progress { Try }
 
 const separators = ascii_set(" \t")
 
-// All of one day's lines. Only the order of the tries matters.
+// What an allow line may give. There are 39 sounds, so the most opens any story.
+pub type Allowance = Int where 0 <= it <= 39
+
+// All of one day's lines. Only the order of the tries and of the allow lines matters.
 pub data Entry {
   day: Day,
   drills: List<Sound> = [],
   tries: List<Try> = [],
   stories_read: List<Int> = [],  // positions in the course
+  allowance: Allowance? = none,  // from the day's last allow line
   has_switch: Bool = false,
 }
 
@@ -27,13 +31,15 @@ pub type Problem =
   | late_comment
   | unlisted_sound(Text)
   | unknown_story(story_count: Int)
+  | bad_allowance
 
 pub Problem is Shown {
   fn text(self) -> LogLine {
     match self {
-      :bad_day => "expected a day from 1 to 2000000, or 0 for switch"
+      :bad_day => "expected a day from 1 to 2000000, or 0 for switch or allow"
       :earlier_day => "the days can't go back"
-      :unknown_kind => "expected right, wrong, drill or story after the day, or switch by itself"
+      :unknown_kind =>
+        "expected right, wrong, drill, story or allow after the day, or switch by itself"
       :second_switch => "there can be only one switch"
       :no_words => "there are no words"
       :no_sounds => "there are no sounds"
@@ -41,12 +47,18 @@ pub Problem is Shown {
       :late_comment => "a # comment needs a line of its own"
       :unlisted_sound(sound) => "the sound {sound} isn't listed"
       :unknown_story(story_count) => "expected one story's number, from 1 to {story_count}"
+      :bad_allowance => "expected one number of sounds, from 0 to 39"
     }
   }
 }
 
 // What a line says, after its day.
-type Event = tried(words: List<Word>, is_right: Bool) | drilled(List<Sound>) | story(Int) | switch
+type Event =
+  | tried(words: List<Word>, is_right: Bool)
+  | drilled(List<Sound>)
+  | story(Int)
+  | allow(Allowance)
+  | switch
 
 spec fn is_in_order(entries: [Entry]) -> Bool {
   entries.first()?.day == 0
@@ -95,11 +107,12 @@ fn parse_line(line: Str, listed: [Sound], story_count: Int) -> (Day, Event) {
     ["drill", ..] => :drilled(parse_sounds(parts[2..], listed))
     ["story", ..] =>
       :story(parse_story(parts[2..], story_count) else fail Problem.unknown_story(story_count))
+    ["allow", ..] => :allow(parse_allowance(parts[2..]) else fail Problem.bad_allowance)
     ["switch"] => :switch
     else => fail Problem.unknown_kind
   }
 
-  if day == 0 and event is not :switch { fail Problem.bad_day }
+  if day == 0 and event is not :switch | :allow(_) { fail Problem.bad_day }
   (day, event)
 }
 
@@ -125,11 +138,17 @@ fn parse_story(parts: [Str], story_count: Int) -> Int? {
   if 1 <= number <= story_count { number - 1 } else { none }
 }
 
+fn parse_allowance(parts: [Str]) -> Allowance? {
+  [part] = parts else return none
+  Allowance.of(try part.parse_digits(10))
+}
+
 fn Entry.add(edit self, event: Event) {
   match event {
     :tried(words, is_right) => @tries += words.map(word => Try { word, is_right })
     :drilled(sounds) => @drills += sounds
     :story(position) => @stories_read.push(position)
+    :allow(allowance) => @allowance = allowance
     :switch => @has_switch = true
   }
 }

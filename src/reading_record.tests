@@ -33,6 +33,14 @@ test "the first and last days" {
     == [Entry { day: 0, has_switch: true }, Entry { day: 2_000_000, stories_read: [0] }]
 }
 
+test "only a day's last allow line counts, and it may be the day's only line" {
+  expect parse("0 allow 39\n2 allow 7\n2 switch\n2 allow 0\n2000000\tallow  04 ", 1) == [
+    Entry { day: 0, allowance: 39 },
+    Entry { day: 2, allowance: 0, has_switch: true },
+    Entry { day: 2_000_000, allowance: 4 },
+  ]
+}
+
 fn problem_in(line: Str) -> Problem? {
   _ = parse(line, 3) catch bad { return bad.problem }
   none
@@ -69,6 +77,21 @@ test problem_in {
   "1 story 1 2"                   => :unknown_story(3)
   "1 story Pat"                   => :unknown_story(3)
   "1 story 3"                     => none
+  "1 allow"                       => :bad_allowance
+  "1 allow 40"                    => :bad_allowance
+  "1 allow 99999999999999999999"  => :bad_allowance
+  "1 allow -0"                    => :bad_allowance
+  "1 allow +4"                    => :bad_allowance
+  "1 allow 4.0"                   => :bad_allowance
+  "1 allow 1_0"                   => :bad_allowance
+  "1 allow four"                  => :bad_allowance
+  "1 allow 2 3"                   => :bad_allowance
+  "1 allow 40\n1 allow 4"         => :bad_allowance
+  "1 Allow 4"                     => :unknown_kind
+  "1 allow 4 # stuck"             => :late_comment
+  "2000001 allow 4"               => :bad_day
+  "1 story 1\n0 allow 4"          => :earlier_day
+  "2 allow 4\n1 story 1"          => :earlier_day
   "2 switch\n1 story 1"           => :earlier_day
   "1 story 1\n0 switch"           => :earlier_day
   "0 switch\n0 switch"            => :second_switch
@@ -83,7 +106,7 @@ test "the first bad line is named, counting those that are skipped" {
 }
 
 test "any text is read, or refused at one of its lines" (start: Text, rest: Text) {
-  text = "{start}\n1 {each("right", "drill", "story", "")} {rest}"
+  text = "{start}\n1 {each("right", "drill", "story", "allow", "")} {rest}"
   _ = parse(text, 3) catch bad {
     expect 1 <= bad.line_number <= text.lines().size
     return

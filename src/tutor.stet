@@ -65,6 +65,11 @@ pub fn Tutor.record(edit self, word: Word, is_right: Bool, day: Day) {
   }
 }
 
+// Python keeps its own copy of the allowance. The new rules are given it with each offer.
+pub fn Tutor.set_allowance(edit self, allowance: Size) {
+  if edit self is :old_rules(streaks) { streaks.set_allowance(allowance) }
+}
+
 // Opens the stories that have been earned, and returns all that are open.
 pub fn Tutor.offer_stories(edit self, stories: [Story], allowance: Size) -> Set<Int> {
   claim match old self {

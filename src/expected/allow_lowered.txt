@@ -1,0 +1,16 @@
+Would switch after day 2.
+Stories kept open at the handover: 1 of 1.
+Mastered: -
+To master again: p a t s
+Waiting for a drill: -
+Blamed: -
+
+1. Pat: open since day 2. Unmastered: p a t s
+2. Tin: locked, 6 to go. Unmastered: i t s a n p
+3. Ship: locked, 7 to go. Unmastered: p a t i s n sh
+
+Next sitting: day 3
+Drill p: pat tap
+Drill i: it is in
+Drill t: tin pat sat
+Read: 1. Pat
