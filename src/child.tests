@@ -37,6 +37,36 @@ test "adding later days never locks a story, or changes the day that it opened" 
   }
 }
 
+fn without_allow_lines(lines: [Line]) -> Text {
+  plain_child.text_of(lines.filter(line => line.says is not :allow(_)))
+}
+
+test "a lone allow line on day 0 is the same as --allow" (
+  seed: Int,
+  replaced: Size,
+  low: Allowance,
+  high: reading_record.Allowance,
+) {
+  set_time_limit(120s)
+  text = without_allow_lines(plain_child.made_up_record(samples.stories(), seed))
+  for allowance in [Int(low), Int(high)] {
+    expect assess_text("0 allow {allowance}\n{text}", replaced) == assess_text(text, allowance)
+  }
+}
+
+test "changing the allowance changes neither what's mastered nor what's waiting" (
+  seed: Int,
+  allowance: Allowance,
+  other_allowance: Allowance,
+) {
+  set_time_limit(120s)
+  lines = plain_child.made_up_record(samples.stories(), seed)
+  changed = assess_text(plain_child.text_of(lines), allowance)
+  fixed = assess_text(without_allow_lines(lines), other_allowance)
+  expect changed.mastered == fixed.mastered and changed.to_master_again == fixed.to_master_again
+  expect changed.waiting == fixed.waiting and changed.blamed == fixed.blamed
+}
+
 test "a streak that ends before the day does opens no story" {
   expect assess_text("1 right pat pat pat pat pat").stories[0].access == :open(1)
   expect assess_text("1 right pat pat pat pat pat\n1 wrong pat").stories[0].access == :locked(2)

@@ -1,5 +1,5 @@
-// A plain version of following a record, written from the ticket. It visits every day, and uses the
-// plain rules in place of both tutors. It shares only the word breakdown with the real one.
+// A plain version of following a record, written from the tickets. It visits every day, and uses
+// the plain rules in place of both tutors. It shares only the word breakdown with the real one.
 import random
 import ./child { Assessment, Blame, NextSitting, StoryStatus, Switch }
 import ./course { Story }
@@ -10,7 +10,13 @@ import ./plain_old_rules { PlainOldRules }
 import ./samples
 import ./tutor { Handover }
 
-pub type Says = tried(word: Word, is_right: Bool) | drill(Sound) | story(position: Int) | switch
+pub type Says =
+  | tried(word: Word, is_right: Bool)
+  | drill(Sound)
+  | story(position: Int)
+  | allow(Int)
+  | switch
+
 pub data Line { day: Day, says: Says }
 
 pub fn text_of(lines: [Line]) -> Text {
@@ -20,19 +26,21 @@ pub fn text_of(lines: [Line]) -> Text {
         "{line.day} {if is_right { "right" } else { "wrong" }} {word.text}\n"
       :drill(sound) => "{line.day} drill {sound}\n"
       :story(position) => "{line.day} story {position + 1}\n"
+      :allow(allowance) => "{line.day} allow {allowance}\n"
       :switch => "{line.day} switch\n"
     })
     .join("")
 }
 
 // A record that follows no advice. It skips days, has words from outside the course, and puts a
-// day's lines in any order. About one in four has no switch.
+// day's lines in any order. About one in four has no switch, and one in three no allow line.
 pub fn made_up_record(stories: [Story], seed: Int) -> List<Line> {
   var rng = random.new(seed), lines = List<Line>()
   sources = stories + course.parse("# Library\nfizz shop fish chip chop shin")
   sounds = sources.flat_map(story => story.sounds.keys())
   days = rng.below(25)
   switch_day = rng.below(days + 1) * 4 / 3
+  allow_chance = [0.0, 0.1, 0.4][rng.below(3)]
   for at in 0..=days {
     var today = List<Says>()
     if at > 0 and rng.chance(0.7) {
@@ -44,6 +52,7 @@ pub fn made_up_record(stories: [Story], seed: Int) -> List<Line> {
       for _ in 0..rng.below(3) { today.push(:story(rng.below(stories.size))) }
     }
 
+    while rng.chance(allow_chance) { today.push(:allow(rng.below(6))) }
     if at == switch_day { today.push(:switch) }
     rng.shuffle(edit today)
     for says in today { lines.push(Line { day: at, says }) }
@@ -65,7 +74,11 @@ pub fn assess(stories: [Story], allowance: Int, lines: [Line], next_day: Planned
       }
     }
 
-    for position in samples.ready(stories, old_rules.mastered(), allowance) {
+    for position in samples.ready(
+      stories,
+      old_rules.mastered(),
+      allowance_on(day, lines, allowance),
+    ) {
       if not opened_on.has(position) { opened_on[position] = day }
     }
   }
@@ -81,7 +94,7 @@ pub fn assess(stories: [Story], allowance: Int, lines: [Line], next_day: Planned
       rules.record(word, is_right, day)
     }
 
-    for position in samples.ready(stories, rules.mastered(), allowance) {
+    for position in samples.ready(stories, rules.mastered(), allowance_on(day, lines, allowance)) {
       if not opened_on.has(position) { opened_on[position] = day }
     }
   }
@@ -102,7 +115,7 @@ pub fn assess(stories: [Story], allowance: Int, lines: [Line], next_day: Planned
     waiting: met.filter(sound => rules.waiting.has(sound)),
     blamed: most_first(causes, met),
     stories: List.filled_by(stories.size, at => {
-      status_of(stories[at], opened_on.get(at), mastered, allowance)
+      status_of(stories[at], opened_on.get(at), mastered, allowance_on(last_day, lines, allowance))
     }),
     next: NextSitting {
       day: next_day,
@@ -112,6 +125,15 @@ pub fn assess(stories: [Story], allowance: Int, lines: [Line], next_day: Planned
       }),
     },
   }
+}
+
+fn allowance_on(day: Int, lines: [Line], at_first: Int) -> Int {
+  var allowance = at_first
+  for line in lines {
+    if line.day <= day and line.says is :allow(given) { allowance = given }
+  }
+
+  allowance
 }
 
 fn first_locked_after(day: Int, opened_on: Map<Int, Day>) -> Int {
