@@ -1,7 +1,7 @@
 // Follows a real child through their record, under the old rules and then the new.
 import ./course { Story }
 import ./lesson { Drill, WordBank }
-import ./old_tutor { Day, PlannedDay, Sound }
+import ./old_tutor { Day, PlannedDay, Sound, Streaks }
 import ./progress { Progress, Try }
 import ./reading_record { Entry }
 import ./shelf { Shelf }
@@ -40,6 +40,12 @@ type Child {
     every position, day in old @opened_on { @opened_on.get(position) == day }
   }
 
+// The latest allowance that these days give, if they give any.
+spec fn allowance_after(entries: [Entry], at_first: Int) -> Int {
+  latest = entries.last() else return at_first
+  latest.allowance else allowance_after(entries[..entries.size - 1], at_first)
+}
+
 // The entries are those of `reading_record.parse`, and the allowance holds until one replaces it.
 // A day with no entry can't open a story, since it changes neither mastery nor the allowance.
 pub fn assess(
@@ -50,13 +56,16 @@ pub fn assess(
 ) -> Assessment {
   require next_day > reading_record.last_day(entries)
 
-  // Each of the record's days passes once, in order, with these stories and this allowance.
+  // Each of the record's days passes once, in order, with these stories and the allowance so far.
   claim Child.pass_day.calls.size == entries.size
   claim before Child.pass_day(child, entry) {
     entries.get(Child.pass_day.calls.size) == entry
-      and child.allowance == allowance
+      and child.allowance == allowance_after(entries[..Child.pass_day.calls.size], allowance)
       and child.stories == stories
   }
+
+  // What's left to go counts by the latest allowance.
+  claim before Child.assessment(child, _) { child.allowance == allowance_after(entries, allowance) }
 
   // The new rules are in force on just the days after the switch.
   claim before Child.pass_day(child, _) {
@@ -99,6 +108,17 @@ fn Child.pass_day(edit self, entry: Entry) {
       and entry.tries.get(Tutor.record.calls.size) == Try { word, is_right }
   }
 
+  // The day's allowance is in force, in Python too, before any of its stories open.
+  claim @allowance == (entry.allowance else old @allowance)
+  claim before Tutor.offer_stories(tutor, _, allowance) {
+    allowance == (entry.allowance else old @allowance)
+      and if tutor is :old_rules(_) and entry.allowance is not none {
+        last Streaks.set_allowance(_, allowance) returned _
+      }
+  }
+
+  claim before Child.hand_over { Tutor.offer_stories returned _ }
+
   // A story opens by what's mastered at the end of the day.
   claim if old @tutor is :new_rules(before) { @has_offered(before.open_stories, old @opened_on) }
 
@@ -130,6 +150,9 @@ fn Child.hear(edit self, attempt: Try, day: Day) {
 
 // A story that's open stays open, even if it's over the new allowance (rules 1 and 9 of NOTES.md).
 fn Child.set_allowance(edit self, allowance: Size) {
+  // Rule 11 of NOTES.md: under the new rules, nothing else about the child changes.
+  claim if old @tutor is :new_rules(_) { identical(self, Child { ..old self, allowance }) }
+
   @allowance = allowance
   @tutor.set_allowance(allowance)
 }
@@ -138,6 +161,11 @@ fn Child.offer_stories(edit self, day: Day) {
   claim match old @tutor {
     :old_rules(_) => @tutor is :old_rules(_)
     :new_rules(before) => @has_offered(before.open_stories, old @opened_on)
+  }
+
+  // Rule 11 again: whichever stories the allowance opens, the child's progress is as it was.
+  claim if old @tutor is :new_rules(before) {
+    @tutor is :new_rules(after) and identical(after.progress, before.progress)
   }
 
   // Just the stories that the tutor offers are opened.
