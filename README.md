@@ -58,6 +58,7 @@ those with no reading. Start each line with its day, and never go back to an ear
 | `3 drill s a` | You drilled these sounds, named as `sounds` names them. Write the words that were tried too |
 | `3 story 2` | They read the second story. This only dates it, so write its words too |
 | `3 switch` | The new rules take over, after all of this day's reading. `0 switch` starts with them |
+| `3 allow 4` | From this day on, a new story may have 4 unmastered sounds. Give one number, from 0 to 39 |
 
 Words needn't be in the course. Blank lines are skipped, and so are those that start with `#`, but a
 comment can't follow anything else. If a line is wrong, the command names it and prints no report.
@@ -100,8 +101,22 @@ With the two stories above, `tmp/main child mia.txt --stories tmp/mine.txt` prin
   sound's wait. If the sitting won't be on the day after the record's last, give its day, as in `--on 8`.
 - Leave out `switch` to see what the handover would do after the last day. The report then says
   `Would switch`.
-- Finish a day's lines before you ask. The last day counts as ended, so adding a mistake to that same
-  day can take back a story that it had opened. Adding later days never does.
+- Finish a day's lines before you ask. The last day counts as ended, so adding a mistake or a lower
+  allowance to that same day can take back a story that it had opened. Adding later days never does.
+
+If Mia is stuck, or her stories are too hard, add an `allow` line. Changing `--allow` would rewrite her
+past, since it covers all the days before the first such line. With `3 allow 5` at the end of mia.txt,
+her report says:
+
+    2. Ship: open since day 3. Unmastered: p i s n sh
+
+- The allowance holds until another `allow` line replaces it, under the old rules and the new, and
+  `to go` counts by the latest. `0 allow 4` starts a child with 4, just as `--allow 4` does.
+- Wherever the line stands in its day, it counts before that day's stories open, and so before a
+  `switch`. If a day has several, only the last counts.
+- A lower allowance makes the locked stories wait longer. A story that's already open stays open, and
+  still takes its turn to be read.
+- No allowance changes what the child has mastered, or which sounds are waiting for a drill.
 
 For a longer example, `tmp/main learner cleo --record` prints the record of Cleo's switched track.
 
@@ -113,9 +128,9 @@ don't rule out a crash.
   as open, and never lock one, so all are still open at the end of the course. That the export has
   every story that the child had open is checked at every handover.
 - **A story opens by the allowance.** At the end of each day under the new rules, a locked story
-  opens exactly when its words have no more unmastered sounds than `--allow` gives. The story that's
-  chosen for a sitting is an open one. Which sounds are in a word, and that enough right reading does
-  lead to mastery, are only tested.
+  opens exactly when its words have no more unmastered sounds than that day's allowance. The story
+  that's chosen for a sitting is an open one. Which sounds are in a word, and that enough right reading
+  does lead to mastery, are only tested.
 - **No word of a story goes uncounted,** however long it is. Each line of text goes to Python whole, and
   every word that comes back is in the story whose title is above it, as the trials get it. That Python
   finds every word of a line, and that a story gets no others, are only tested.
@@ -146,16 +161,22 @@ don't rule out a crash.
 - **The simulation follows the command line.** It runs each day once, and switches after the day that's
   asked for. Each try reaches the new rules once, in that day's sitting, with a careless slip as a
   mistake.
-- **A real child's story keeps its opening day.** As a record is followed, no later day and no handover
-  locks a story or changes its day, and a handover opens none, even in a preview. That a longer record
-  is followed in the same way up to there, by Python too, is only tested.
+- **A real child's story keeps its opening day.** As a record is followed, no later day, lower allowance
+  or handover locks a story or changes its day, and a handover opens none, even in a preview. That a
+  longer record is followed in the same way up to there, by Python too, is only tested.
 - **A record's days count once each, in order,** with the new rules in force on just those after the
   switch. A day's drills come first, and then each try once. Under the new rules its stories then open
   by the allowance. That each line of the file is read correctly, into its own day, is only tested.
+- **Each day of a record goes by its own allowance,** which is the latest that the record has given, or
+  else `--allow`. It's in force before that day's stories open, and they open before its handover.
+  Python is told of it in time. That Python obeys, and that a day's last `allow` line is the one that's
+  taken, are only tested.
+- **An allowance is no evidence.** Under the new rules, neither changing it nor opening stories by it
+  changes any confidence, mastery or wait. Under the old rules and across the handover, that's only tested.
 - **The advice matches the child's progress.** It has exactly the mastered and waiting sounds, and every
-  story, with its opening day or how many sounds it's over the allowance. The next sitting begins with the
-  first four sounds that are due on its day, and its story is an open one. The other lists, their order
-  and the printed text are only tested.
+  story, with its opening day or how many sounds it's over the latest allowance. The next sitting begins
+  with the first four sounds that are due on its day, and its story is an open one. The other lists,
+  their order and the printed text are only tested.
 
 ## What's only tested
 - The Python tutor's streaks, review dates, unlocking and export, and the new rules' confidence figures
@@ -163,7 +184,7 @@ don't rule out a crash.
 - A whole run is compared with a plain simulation: its drills, stories, mistakes, opening days and which
   were too early. The two share the invented learners and the lesson plan.
 - A child's whole assessment, with the next sitting's words and story, is compared with a plain version
-  on generated records.
+  on generated records. On those, a lone `0 allow N` gives the same assessment as `--allow N`.
 - An invented learner's record gives their opening days and their next sitting, on generated runs. If
   they'd be away the next day, as Fay can be, that takes `--on`.
 - The invented learners, the lesson plan, the word breakdown, refusing a damaged file of stories or a
