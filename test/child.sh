@@ -20,3 +20,17 @@ awk 'BEGIN {
 grep -qx 'Blamed: p 285713' report
 grep -qx '1. Pat Sat: open since day 5. Unmastered: s' report
 grep -qx 'Next sitting: day 2000001' report
+
+# The allowance changes every day, under both rules. The first story needs 4, and the last day's
+# allowance opens the other thirteen.
+awk 'BEGIN {
+  for (day = 0; day < 2000000; day++) {
+    print day, "allow", day % 5
+    if (day == 10000) print day, "switch"
+  }
+  print day, "allow", 39
+}' > changing
+"$PROGRAM" child changing > report
+grep -qx 'Stories kept open at the handover: 1 of 1.' report
+grep -qx '1. Pat Sat: open since day 4. Unmastered: p a t s' report
+test "$(grep -c 'open since day 2000000\.' report)" -eq 13
