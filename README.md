@@ -122,61 +122,70 @@ For a longer example, `tmp/main learner cleo --record` prints the record of Cleo
 
 ## What's proved
 These are about the new rules, and hold whatever Python answers. They cover runs that finish, and
-don't rule out a crash.
+don't rule out a crash. Three jobs around them are only tested: all that Python does (finding words
+and their sounds, and the old rules), reading a record's lines, and printing the reports.
 
-- **No story is taken away.** The new rules start with exactly the stories that the old tutor exports
-  as open, and never lock one, so all are still open at the end of the course. That the export has
-  every story that the child had open is checked at every handover.
+A file's lines have to end in LF or CR LF. After any other break, such as CR alone, text can become
+part of a title or a comment, and go uncounted with no warning (see REVIEWS.md).
+
+### Stories
+- **No story is taken away.** The new rules start with exactly the stories that the old tutor hands
+  over as open, and never lock one. That it hands over every open story is checked at each handover.
 - **A story opens by the allowance.** At the end of each day under the new rules, a locked story
   opens exactly when its words have no more unmastered sounds than that day's allowance. The story
-  that's chosen for a sitting is an open one. Which sounds are in a word, and that enough right reading
-  does lead to mastery, are only tested.
-- **No word of a story goes uncounted,** however long it is. Each line of text goes to Python whole, and
-  every word that comes back is in the story whose title is above it, as the trials get it. That Python
-  finds every word of a line, and that a story gets no others, are only tested.
-- **Repeating isn't enough.** src/repeating.stet states this for any sitting, after any earlier reading:
+  that's chosen for a sitting is an open one.
+- **A story keeps every word that Python finds in it,** however long it is. Each line below its title
+  goes to Python whole. That a story gets no other words is only tested.
+
+### Mastery
+- **Repeating isn't enough,** in any sitting and after any earlier reading (src/repeating.stet).
   - Trying a word again in the same sitting changes no progress, whatever was tried in between.
-  - One word, however often it's tried in a sitting and among whatever other words, masters a sound
-    only if the child had already read that sound correctly under the new rules, and reached 80%
-    confidence. Then the first try may finish the job.
-  - No number of words masters a sound without a right reading in an earlier sitting.
+  - If a sitting has a sound right in just one word, however often, that masters it only if the child
+    had already read the sound correctly under the new rules, and reached 80% confidence.
+  - No number of words masters a sound without a right reading in an earlier sitting. An old streak
+    can count as that sitting, even if it came from repeating one word.
   - An old streak, however long, is never taken for mastery or for reading under the new rules. It
-    counts as one sitting at most. Repeats under the old tutor do add to its head start in
-    confidence, whose size is only tested. So is that "Cat!" and "cat" are one word.
-- **A mistake is put down to one sound,** the misread word's least trusted, and no other sound loses
-  its mastery. After a first try, that sound waits for a drill, and loses its mastery if it's below
-  70%. How far confidence falls, and that the report names this same sound, are only tested.
-- **Reviews are in order.** The tutor lists as due exactly the sounds whose review date has come,
-  longest overdue first. Any date that a try sets is 1 to 16 days ahead. The doubling, the order of
-  ties, each drill's words and the drills for the next story are only tested.
-- **A blamed sound keeps its place.** It's due on the day after its wait begins, and no reading ends
-  the wait, or changes its review date or gap. A sitting's drills end just their own waits before any
-  word is read, and move those that were due to the next day. An invented learner's begin with the first
-  four due sounds. No sound is waiting at the handover.
-- **A waiting sound is drilled within ten sittings,** whatever is read in them and however far apart
-  they are, for a child who follows the advice and has met at most 39 sounds (src/waiting.stet). That
-  Python names no more than 39 is only tested.
-- **Waiting is no evidence.** Being chosen for a drill changes no confidence or mastery. A right
-  reading, a share of the doubt and a blame each do the same to them, whether or not the sound is waiting.
+    counts as one sitting at most.
+- **A mistake can cost only one sound its mastery,** the misread word's least trusted. If it was a first
+  try, that sound waits for a drill, and loses its mastery if it's now below 70%. That no other sound
+  starts to wait, and that the report names this same sound, are only tested.
+- **Being chosen for a drill changes no confidence or mastery.** That waiting for one changes neither
+  is partly proved: a right reading or a share of a mistake does the same to a sound, waiting or not.
+  That a waiting sound is given its usual share is only tested.
+- **The allowance changes no confidence, mastery or wait,** and nor does opening stories by it. Under
+  the old rules and across the handover, that's only tested.
+
+How far confidence rises and falls, the head start from an old streak (which repeats do add to), and
+that mastery comes at 85% are only tested.
+
+### Reviews and drills
+- **Reviews are in order.** The due sounds are exactly those whose review date has come, longest
+  overdue first, and a planned sitting's drills begin with the first four. Any date that a try sets is
+  1 to 16 days ahead. The doubling, the order of ties, each drill's words and the drills for the next
+  story are only tested.
+- **A blamed sound keeps its place.** It's due on the day after its wait begins. No reading ends the
+  wait, or changes its review date or the gap between its reviews. Drilling a sound ends its wait and
+  no other, before any word is read. If it was due, its review moves to the next day. No sound is
+  waiting at the handover.
+- **A waiting sound is drilled within ten sittings,** if the child follows the advice, whatever is read
+  in them and however far apart they are (src/waiting.stet). This relies on Python naming at most 39
+  sounds.
+
+### Invented learners and real children
 - **The simulation follows the command line.** It runs each day once, and switches after the day that's
-  asked for. Each try reaches the new rules once, in that day's sitting, with a careless slip as a
-  mistake.
-- **A real child's story keeps its opening day.** As a record is followed, no later day, lower allowance
-  or handover locks a story or changes its day, and a handover opens none, even in a preview. That a
-  longer record is followed in the same way up to there, by Python too, is only tested.
+  asked for. Each try reaches the rules once, in that day's sitting, with a careless slip as a mistake.
 - **A record's days count once each, in order,** with the new rules in force on just those after the
-  switch. A day's drills come first, and then each try once. Under the new rules its stories then open
-  by the allowance. That each line of the file is read correctly, into its own day, is only tested.
-- **Each day of a record goes by its own allowance,** which is the latest that the record has given, or
-  else `--allow`. It's in force before that day's stories open, and they open before its handover.
-  Python is told of it in time. That Python obeys, and that a day's last `allow` line is the one that's
-  taken, are only tested.
-- **An allowance is no evidence.** Under the new rules, neither changing it nor opening stories by it
-  changes any confidence, mastery or wait. Under the old rules and across the handover, that's only tested.
-- **The advice matches the child's progress.** It has exactly the mastered and waiting sounds, and every
-  story, with its opening day or how many sounds it's over the latest allowance. The next sitting begins
-  with the first four sounds that are due on its day, and its story is an open one. The other lists,
-  their order and the printed text are only tested.
+  switch. A day's drills come first, and then each try once. Its stories open before any handover.
+- **A real child's story keeps its opening day.** Within a record, no later day, lower allowance or
+  handover locks a story or changes its day. A handover opens none, even when it's only `Would switch`.
+  That the earlier days come out the same when you add later ones and run it again is only tested.
+- **Each day of a record goes by its own allowance:** the latest that the record has given, or else
+  `--allow`. For days under the old rules, it's proved just that Python is told of each change before
+  that day's stories open. That Python starts with `--allow`, and that a day's last `allow` line is the
+  one that counts, are only tested.
+- **The advice matches the child's progress.** It lists exactly the mastered and waiting sounds. It gives
+  every story's opening day, or how many sounds it's over the latest allowance. `To master again`,
+  `Blamed` and the order of the sounds in each list are only tested.
 
 ## What's only tested
 - The Python tutor's streaks, review dates, unlocking and export, and the new rules' confidence figures
