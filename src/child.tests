@@ -153,3 +153,34 @@ test "a child who follows the advice has every waiting sound drilled within ten 
     text.add("{day} wrong {words}\n{day} drill {drilled.join(" ")}\n")
   }
 }
+
+// The lines for a sitting that goes as advised, in which just the words with a hard sound are
+// misread.
+fn record_of(sitting: NextSitting, stories: [Story], hard: [Sound]) -> Text {
+  var writer = reading_record.Writer.new(), words = sitting.drills.flat_map(drill => drill.words)
+  day = Day(sitting.day)
+  writer.add_drills(sitting.drills.map(drill => drill.sound), day)
+  if sitting.story is some(position) {
+    writer.add_story(position, day)
+    words += stories[position].words
+  }
+
+  for word in words {
+    writer.add_try(word, not word.sounds.any(sound => hard.has(sound)), day)
+  }
+
+  writer.text
+}
+
+test "a child who can't read th, f, v, r or w opens Fish and Chips by following the advice" {
+  set_time_limit(120s)
+  stories = course.built_in()
+  var text = "0 switch\n0 allow 5\n"
+  for day in 1..=26 {
+    advised = assess(stories, 2, reading_record.parse(text, stories.size), day).next
+    text.add(record_of(advised, stories, ["th", "f", "v", "r", "w"]))
+  }
+
+  expect assess(stories, 2, reading_record.parse(text, stories.size), 27).stories[9].access
+    == :open(26)
+}

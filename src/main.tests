@@ -335,3 +335,20 @@ test "child names a bad allow line" {
   expect Log.lines
     == ["nextstory: \"record.txt\": line {line}: expected one number of sounds, from 0 to 39"]
 }
+
+// The owner gave these too.
+const expected_unmet_first: [u8] = embed "expected/unmet_first.txt"
+const expected_unmet_after_switch: [u8] = embed "expected/unmet_after_switch.txt"
+
+const fish_and_chips = "# Fish & Chips\nThe fish had chips.\n"
+
+test "the next story's drills begin with the sounds that the child has never met" {
+  expect run_child("0 switch\n1 wrong the fish\n1 right had\n", stories: fish_and_chips) == 0
+  expect Stdout.out == expected_unmet_first
+}
+
+test "a sound is met by a try under the old rules, but not by a drill line" {
+  record = "1 wrong the fish\n1 right had\n1 wrong sip\n1 switch\n2 drill ch\n2 right wrong\n"
+  expect run_child(record, stories: fish_and_chips) == 0
+  expect Stdout.out == expected_unmet_after_switch
+}
