@@ -23,6 +23,8 @@
     such line.
 11. Changing the allowance never changes what my child has mastered, or which sounds are waiting for
     a drill.
+12. While my child's first locked story has a sound that they've never met, every sitting drills at
+    least one such sound.
 
 ## Other rules
 - The allowance is 2 unmastered sounds, or `--allow N`. A story that was already open stays open even

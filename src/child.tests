@@ -1,3 +1,5 @@
+import random
+import ./old_tutor { OldTutor }
 import ./plain_child { Line }
 import ./samples
 
@@ -183,4 +185,29 @@ test "a child who can't read th, f, v, r or w opens Fish and Chips by following 
 
   expect assess(stories, 2, reading_record.parse(text, stories.size), 27).stories[9].access
     == :open(26)
+}
+
+type SwitchDay = Int where 0 <= it <= 12
+
+test "whatever a child can't read, each sitting drills a sound that they've yet to meet" (
+  seed: Int,
+  allowance: Allowance,
+  switch_day: SwitchDay,
+) {
+  set_time_limit(120s)
+  stories = samples.stories()
+  var rng = random.new(seed), text = ""
+  hard = OldTutor.listed_sounds().filter(_ => rng.chance(0.3))
+  for day in 1..=12 {
+    if day == switch_day + 1 { text.add("{switch_day} switch\n") }
+    entries = reading_record.parse(text, stories.size)
+    tried = entries.flat_map(entry => entry.tries.map(attempt => attempt.word))
+    assessment = assess(stories, allowance, entries, day)
+    if assessment.stories.find_where(status => status.access is :locked(_)) is some(position) {
+      drilled = assessment.next.drills.map(drill => drill.sound)
+      expect samples.drills_an_unmet_sound(drilled, stories[position], tried)
+    }
+
+    text.add(record_of(assessment.next, stories, hard))
+  }
 }

@@ -1,7 +1,7 @@
 // A small course and made-up reading, for comparing the rules with their plain versions.
 import random
 import ./course { Story }
-import ./old_tutor { Sound }
+import ./old_tutor { Sound, Word }
 import ./progress { Try }
 
 // The third story is easier than the second, so stories can open out of order. Only "zip" has z.
@@ -30,4 +30,10 @@ pub fn ready(stories: [Story], mastered: [Sound], allowance: Int) -> Set<Int> {
   }
 
   positions
+}
+
+// Rule 12 of NOTES.md, for a sitting that follows these tries.
+pub fn drills_an_unmet_sound(drilled: [Sound], first_locked: Story, tried: [Word]) -> Bool {
+  unmet = first_locked.sounds.difference(Set.of(tried.flat_map(word => word.sounds)))
+  unmet.is_empty() or drilled.any(sound => unmet.has(sound))
 }

@@ -190,3 +190,29 @@ test "a learner's record does so on the built-in course" {
   plan = Plan { days, switch_day, allowance: 2, seed: 1 }
   expect_record_to_replay(course.built_in(), plan, each(Profile.all))
 }
+
+test "on every track, each sitting drills a sound that the learner has yet to meet" (
+  profile: Profile,
+  track: Track,
+  switch_day: SwitchDay,
+  allowance: Allowance,
+  seed: Int,
+) {
+  set_time_limit(120s)
+  stories = samples.stories()
+  plan = Plan { days: 25, switch_day, allowance, seed }
+  diary = run(stories, plan, profile, track, keeps_record: true)
+  var tried = List<Word>(), first_locked = 0
+  for entry in diary.entries(stories) {
+    if entry.tries.is_empty() { continue }  // The day had no sitting.
+    while diary.openings.get(first_locked) is some(opening) and opening.day < entry.day {
+      first_locked += 1
+    }
+
+    if stories.get(first_locked) is some(story) {
+      expect samples.drills_an_unmet_sound(entry.drills, story, tried)
+    }
+
+    tried += entry.tries.map(attempt => attempt.word)
+  }
+}
