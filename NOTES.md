@@ -57,6 +57,9 @@
 - Under both rules, a sitting drills up to four due sounds and two for the first locked story, with up
   to three words each, taken from that story and the open ones. Then the child reads the open story
   that has waited longest. Stories open after the sitting, and may open out of order.
+- That story's two drills are for its unmastered sounds that aren't among the sitting's reviews: first
+  those that the child has never met, and then the others, each in the story's order. A try under
+  either rules meets a word's sounds.
 - Capitals, apostrophes and punctuation are ignored. A word with anything else but a to z is refused.
   Titles aren't sounded out. A `#` in a story's text is refused, since it may be a run-in title.
 - The breakdown goes by spelling and a short list of tricky words, so "is" ends in s, and "snow" has

@@ -37,12 +37,12 @@ stories that she can't read yet. Eli makes careless slips, so they hold him back
 
                          Stories  Stories    Too          Drills
     Learner  Rules     at switch   at end  early  Drills  needed  Misread
-    cleo     old               8        9      9     327     54%      11%
-             switched          8        8      8     330     58%      11%
-             new               4        8      2     310     55%       8%
+    cleo     old               6       11     11     326     61%      12%
+             switched          6        8      7     331     55%      10%
+             new               4        8      1     306     54%       8%
     eli      old               3        4      1     314     15%      21%
-             switched          3        8      2     322     27%      25%
-             new               5        8      0     327     28%      27%
+             switched          3        8      1     323     32%      26%
+             new               6        8      1     328     34%      28%
 
 The learners are a made-up model, so these figures show how the rules behave, and aren't evidence
 about real children. The new rules can still open a story too early, as they do here for Cleo.
@@ -90,13 +90,16 @@ With the two stories above, `tmp/main child mia.txt --stories tmp/mine.txt` prin
     Drill a: pat sat a
     Drill t: pat sat
     Drill s: sat is
-    Drill i: is in ship
     Drill n: in
+    Drill sh: ship
     Read: 1. Pat
 
 - `To master again` were mastered under the old rules at the handover, and aren't now. `Blamed` counts
   the misread first tries that were put down to each sound since then.
 - Ship opens once Mia masters any 3 more of its sounds. Use the same `--stories` and `--allow` each time.
+- Up to four drills are reviews. Two more are for the first locked story's other unmastered sounds,
+  starting with those that Mia has never met, which are n and sh. A sound is met once she has tried a
+  word with it, right or wrong. A `drill` line alone doesn't meet it.
 - At the next sitting, do the drills, read the story and add the lines. Only a `drill` line ends a
   sound's wait. If the sitting won't be on the day after the record's last, give its day, as in `--on 8`.
 - Leave out `switch` to see what the handover would do after the last day. The report then says
@@ -200,7 +203,7 @@ that mastery comes at 85% are only tested.
   bad record, and the reports are tested by examples.
 - src/expected/ keeps whole reports, including the figures above. The owner gave all but learner.txt,
   which is the program's own output.
-- In the default run the blame is right for 57% of the mistakes that a sound caused, where a random
+- In the default run the blame is right for 58% of the mistakes that a sound caused, where a random
   pick would get 36%.
 
 ## What's checked at run time

@@ -7,8 +7,9 @@ const reviews_per_sitting = 4
 const new_sounds_per_sitting = 2
 const words_per_drill = 3
 
-// What a tutor says about a child at the start of a sitting.
-pub data Advice { mastered: Set<Sound>, due: List<Sound> }
+// What a tutor says about a child at the start of a sitting. A sound is met once a word with it has
+// been tried.
+pub data Advice { met: Set<Sound>, mastered: Set<Sound>, due: List<Sound> }
 
 pub data Drill { sound: Sound, words: List<Word> }
 
@@ -52,7 +53,11 @@ pub fn plan(
   if next_story is some(story) {
     needed =
       story.sounds.keys().filter(sound => not advice.mastered.has(sound) and not sounds.has(sound))
-    sounds.extend(needed.first_items(new_sounds_per_sitting))
+
+    // A met sound comes up for review anyway, but only these drills can bring in an unmet one.
+    unmet = needed.filter(sound => not advice.met.has(sound))
+    met = needed.filter(sound => advice.met.has(sound))
+    sounds.extend((unmet + met).first_items(new_sounds_per_sitting))
   }
 
   sounds.map(sound => Drill { sound, words: easiest(bank.words_with[sound], advice.mastered, day) })

@@ -34,6 +34,9 @@ class Streaks:
     def record(self, word, is_right, day):
         self.progress.record(word, is_right, DAY_ZERO + timedelta(day))
 
+    def met_sounds(self):
+        return list(self.progress.streaks)
+
     def mastered_sounds(self):
         return self.progress.mastered_sounds()
 

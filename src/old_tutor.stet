@@ -33,6 +33,7 @@ pub port OldTutor {
   Streaks.start(story_sounds: [List<Sound>], allowance: Size) -> Streaks
   Streaks.set_allowance(edit self, allowance: Size)
   Streaks.record(edit self, word: Str, is_right: Bool, day: Day)
+  Streaks.met_sounds(self) readonly -> List<Sound>
   Streaks.mastered_sounds(self) readonly -> List<Sound>
   Streaks.due_sounds(self, day: PlannedDay) readonly -> List<Sound>
 

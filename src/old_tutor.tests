@@ -138,6 +138,7 @@ test "the old tutor and its export agree with the plain old rules" (
       plain.record(attempt.word, attempt.is_right, day)
     }
 
+    expect streaks.met_sounds() == plain.sounds().map(entry => entry.sound)
     expect streaks.mastered_sounds() == plain.mastered()
     open.add_all(samples.ready(stories, plain.mastered(), allowance))
 

@@ -162,7 +162,8 @@ fn drills_on(
   var sounds = copy rules.due(day).first_items(4)
   if stories.get(first_locked_after(day, opened_on)) is some(story) {
     unmastered = story.sounds.keys().filter(sound => not mastered.has(sound))
-    sounds += unmastered.filter(sound => not sounds.has(sound)).first_items(2)
+    never_met_first = unmastered.sorted_by(sound => tried.any(word => word.sounds.has(sound)))
+    sounds += never_met_first.filter(sound => not sounds.has(sound)).first_items(2)
   }
 
   sounds.map(sound => {

@@ -15,6 +15,7 @@ data Child {
   learner: Learner,
   old_rules: PlainOldRules = PlainOldRules {},
   new_rules: PlainNewRules? = none,  // once they're in force
+  met: Set<Sound> = Set(),
   diary: Diary = Diary {},
 }
 
@@ -38,8 +39,8 @@ pub fn run(stories: [Story], plan: Plan, profile: Profile, track: Track) -> Diar
 
 fn Child.advice(self, day: Day) -> Advice {
   match @new_rules {
-    some(rules) => Advice { mastered: Set.of(rules.mastered()), due: rules.due(day) }
-    none => Advice { mastered: Set.of(@old_rules.mastered()), due: @old_rules.due(day) }
+    some(rules) => Advice { met: @met, mastered: Set.of(rules.mastered()), due: rules.due(day) }
+    none => Advice { met: @met, mastered: Set.of(@old_rules.mastered()), due: @old_rules.due(day) }
   }
 }
 
@@ -100,6 +101,7 @@ fn Child.try_word(edit self, word: Word, edit sitting: Sitting) {
     :misread(sounds) => sounds
   }
 
+  @met.extend(word.sounds)
   sitting.words_read += 1
   if causes is some(sounds) {
     sitting.mistakes.push(Mistake { word, blamed: @new_rules?.cause(word), causes: sounds })

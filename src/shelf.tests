@@ -16,7 +16,7 @@ test "a drill's words come in the order that their stories were reached" {
   var shelf = Shelf.new(stories)
   shelf.reach(Set.of([2]), Set.of([2]))
   shelf.reach(Set.of([0]), Set.of([0, 2]))
-  drills = shelf.drills(Advice { mastered: Set(), due: ["t"] }, 1)
+  drills = shelf.drills(Advice { met: Set.of(["t"]), mastered: Set(), due: ["t"] }, 1)
   expect drills.map(drill => drill.sound) == ["t", "p", "a"]
   expect drills[0].words.map(word => word.text) == ["at", "sat", "pat"]
 }

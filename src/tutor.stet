@@ -24,10 +24,12 @@ pub fn Tutor.advice(self, day: PlannedDay) -> Advice {
 
   match self {
     :old_rules(streaks) => Advice {
+      met: Set.of(streaks.met_sounds()),
       mastered: Set.of(streaks.mastered_sounds()),
       due: streaks.due_sounds(day),
     }
     :new_rules(rules) => Advice {
+      met: Set.of(rules.progress.met_sounds()),
       mastered: Set.of(rules.progress.mastered_sounds()),
       due: rules.progress.due_sounds(day),
     }

@@ -12,5 +12,5 @@ Blamed: -
 Next sitting: day 3
 Drill p: pat tap
 Drill i: it is in
-Drill t: tin pat sat
+Drill n: tin in
 Read: 1. Pat

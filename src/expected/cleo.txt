@@ -7,47 +7,53 @@ Ants in a Tin       *1        *1   14
 Sam and the Map     *8        *8  *21
 Dot Digs           *14       *14   27
 The Sock           *18       *18   35
-Red Truck          *23       *23   43
-Hen Has a Hat      *28       *28   51
-Frog on a Log      *30       *30  *51
-Fox in a Van       *57         -    -
-Fish and Chips       -         -    -
-Snail at Night       -         -    -
+Red Truck          *26       *26   46
+Hen Has a Hat      *35       *35   50
+Frog on a Log      *35        50   59
+Fox in a Van       *43         -    -
+Fish and Chips     *48         -    -
+Snail at Night     *53         -    -
 Goat's Boat          -         -    -
 Storm on the Farm    -         -    -
 The Loud Owl         -         -    -
 * Too early: the learner didn't really know enough of its sounds.
 
 Drills  old  switched  new
-p        31        24   22
-a        33        23   17
-t        33        25   16
-s        32        23   29
-i        22        17   22
-n        17        16   18
-m        12        10   19
-d        18        12   17
-o        13        13   13
-g         6        10   19
-k         8        12   17
-e         9        14   11
-u         9        13   16
-r        11         9   17
-th       12        12   16
-h         7        13   12
-b         4        14    8
-f         6        15    9
-l         5         5    3
-x         5         6    9
-v         4        13    0
-j         7        15    0
-z         6         9    0
-w         7         7    0
-qu        4         0    0
-y         3         0    0
-ng        1         0    0
-sh        1         0    0
-or        1         0    0
+p        28        31   20
+a        35        27   22
+t        29        26   18
+s        31        27   26
+i        19        21   21
+n        15        18   17
+m         9         7   21
+d        16        11   16
+o         7        11   14
+g        10        13   19
+k        10        14   14
+e         6        14   17
+u         8        11   12
+r         9        14   14
+th        9        13   13
+h         8        13   12
+b         6         5   12
+f         3         9    8
+l         5        14    8
+x         6         8    1
+v         5         8    1
+j         5         4    0
+z         6         3    0
+w         6         3    0
+qu        5         3    0
+y         3         3    0
+ng        4         0    0
+sh        3         0    0
+or        5         0    0
+ch        4         0    0
+ai        2         0    0
+ee        4         0    0
+igh       2         0    0
+oa        1         0    0
+oo        2         0    0
 
 Before the switch
 Day  Practised     Read             Misread
@@ -70,49 +76,49 @@ Day  Practised     Read             Misread
  17  p a t s m d   Ants in a Tin    spins and it tin not is sock kicks sam kim digs dig second nip pants
  18  p a t s i n   Pat Sat          stop pat map damp gets it dot is sam kim kim kicks second an tap
  19  m u r         The Sock         damp kim ducks tugs red truck grin sat sock kicks gets second
- 20  a t s i e d   Dot Digs         sam sam sam sam damp pat mums red red ten get mud dog digs digs dig not pots stop
- 21  k p t s d i   Sam and the Map  cat cat truck damp pat mums and red mud sam
- 22  o g m th      Ants in a Tin    pots stop sock digs gets the ants
- 23  a t s n u th  Pat Sat          map damp dad dot get digs sock kicks grin mud ducks mum the the
- 24  u th h b      Red Truck        mums truck stuck the the hat hat hid hops big rabbit red the ten get on mum tugs grin
- 25  t s m i e n   The Sock         kim red get on an spots gets second
- 26  u th p t e n  Dot Digs         mum the it hat rabbit red hen grin dot dog digs sand dads stop
- 27  k p a t n s   Sam and the Map  truck stuck ducks ducks damp map map hat mums mums has is sad and pins stands spins
- 28  p a t s h n   Ants in a Tin    damp an gets truck is sock hen hen not it
- 29  th e f l      Hen Has a Hat    bed bed second frog off log plop flip hen has hat rabbit it hops and
- 30  p a t s r o   Pat Sat          flip sam truck stuck sock mums frog frog red got dog
+ 20  a t s i th e  Dot Digs         sam sam sam sam damp pat mums the the red get dog digs dig in sand
+ 21  k a s i u d   Sam and the Map  truck cat tap pots mud mum mums red damp sams and
+ 22  g th a m d n  Ants in a Tin    gets get get tugs the taps kim mums mud red ducks it is in in pants
+ 23  p a t s i n   Pat Sat          stop cat truck mums ducks grin ten on pat pat
+ 24  p a t d u     The Sock         nip sam sam gets gets second red mums cat in kim spots
+ 25  p a t s m k   Dot Digs         nip dad and tugs ducks mud mum stuck stuck dog digs dig stop
+ 26  p t s i d g   Sam and the Map  pat truck ten sand sock red red mud dad
+ 27  d r h b       Red Truck        ducks truck rabbit has hops big rabbit bed red is the get mum tugs
+ 28  a t s m e i   Ants in a Tin    map map it sock has sam hen bed nip kim pants
+ 29  g u r th n a  Pat Sat          dog dig big mum up red truck on map taps
+ 30  p a t s       The Sock         dad a get ducks is digs cat spots gets second
 
-Stories kept open at the handover: 8 of 8.
+Stories kept open at the handover: 6 of 6.
 
 After the switch, with the sound that probably caused each mistake
 Day  Practised     Read             Misread
- 31  h b f o x     Frog on a Log    hid(h) buzz(z) bug(b) big(b) big(b) fell(f) off(f) fox(f) on(o) of(v) frog(f) log(o) plop(o) felt(f) fantastic(f) got(o) back(b) up(u) and(n) flip(f)
- 32  a t s m f o   Red Truck        sams(m) sams(m) sit(t) six(x) sams(m) kim(k) fell(f) flip(f) on(o) mums(u) red(e) truck(u) the(u) mud(u) ten(e) ducks(u) get(e) tugs(g) grin(g)
- 33  n u r h f o   The Sock         mums(u) stuck(u) stuck(u) the(u) red(e) red(e) grin(g) rabbit(b) his(h) of(v) sock(k) kim(m) it(i) kicks(k) gets(g) second(e)
- 34  b z v t f o   Dot Digs         big(b) rabbit(b) back(b) buzz(b) of(v) fell(e) off(f) felt(e) stop(o) dot(d) is(i) dog(g) digs(g)
- 35  m g k e f x   Sam and the Map  sams(m) tugs(g) tugs(g) log(g) got(g) stuck(u) stuck(u) back(b) gets(g) ten(e) get(g) frog(g) fell(e) fell(e) off(f) damp(m) stands(t) spins(i)
- 36  i u r th f x  Ants in a Tin    the(u) mud(u) red(e) fantastic(k) flip(l) a(a) pats(a) pants(a)
- 37  h d b z v j   Hen Has a Hat    hops(p) had(a) had(a) dads(a) dads(a) back(b) buzz(z) buzz(z) jam(j) hen(e) hat(h) hid(h) the(u) up(u) and(d) gets(e) bed(e)
- 38  t m g e h d   Pat Sat          sam(m) map(m) get(e) tugs(u) grin(g) felt(e) went(e) has(h)
- 39  a k u th h v  Frog on a Log    ant(t) ants(t) sock(k) fantastic(k) ducks(u) ducks(u) the(u) had(h) his(h) of(v) van(v) frog(g) off(f) plop(l) felt(l) got(g)
- 40  l p r b h v   Red Truck        plop(l) spots(o) spots(o) red(e) grin(g) bed(e) hid(h) of(v) truck(u) stuck(u) mud(u) ducks(u) tugs(u)
- 41  z x j g o h   The Sock         fox(o) six(x) six(x) grin(r) big(g) got(o) spots(o) spots(o) in(i) sock(o) kim(k) kicks(k) second(k)
- 42  e w t k o v   Dot Digs         steps(e) said(e) went(w) cat(k) kim(k) dot(o) van(v) a(a) dig(g) dads(a)
- 43  u f th l v j  Sam and the Map  up(u) fantastic(k) of(v) sam(a) is(i) damp(a) and(a)
- 44  i g r h v j   Ants in a Tin    log(g) has(h) of(v) jam(j) ants(a)
- 45  z x a o v j   Hen Has a Hat    buzz(z) buzz(z) hat(h) had(h) had(h) on(o) on(o) of(v) hen(h) big(b) rabbit(b) hid(h) up(u) bed(b)
- 46  k e w u h v   Pat Sat          kim(k) red(e) ten(e) steps(e) went(w) hid(h) hid(h) van(v) van(v)
- 47  l g r o h v   Frog on a Log    flip(l) lid(d) dig(d) rabbit(b) frog(r) off(f) off(f) fox(f) his(h) of(v) van(v) fell(e) fantastic(k) back(b)
- 48  th b z j f h  Red Truck        the(th) big(b) bug(b) buzz(b) jam(j) frog(f) off(f) truck(k) stuck(k) mud(u) ducks(k) get(e) tugs(u) sit(i) and(d)
- 49  k e x w f d   The Sock         cat(k) sock(k) steps(e) six(s) fox(f) frog(f) frog(f) stands(d) dog(g) gets(g)
- 50  r l v i f d   Dot Digs         red(d) truck(u) grin(g) flip(f) log(g) sand(s) not(n)
- 51  u th b z f j  Sam and the Map  mum(u) up(u) rabbit(b) bed(b) back(b) back(b) jam(j) jam(j) sam(m) sad(s) sams(s) damp(a) pats(s)
- 52  s g k e j b   Ants in a Tin    ants(a) grin(r) frog(r) cat(k) kim(k) hen(e) big(b) bed(b) tin(n)
- 53  w n d a j b   Hen Has a Hat    sand(d) dads(d) dad(d) stands(s) back(k) big(b) rabbit(b) hen(e) the(u) gets(g)
- 54  m u th z j b  Pat Sat          mums(u) mums(u) jam(j) big(g) pat(t)
- 55  v k e r j b   Frog on a Log    ducks(k) fantastic(k) fell(e) said(e) buzz(z) off(f) and(n)
- 56  d g w u j b   Red Truck        dog(g) digs(g) up(u) rabbit(b) truck(k) mum(u)
- 57  n k e f j z   The Sock         spins(p) kim(m) get(e) flip(f) fox(f) buzz(z) kim(m) spots(p)
- 58  g u th b f p  Dot Digs         big(b) fell(f) pots(p)
- 59  w m k e f j   Sam and the Map  went(w) sock(k) fantastic(k) jam(j) sad(s) and(a) stands(a)
- 60  z p b v j w   Ants in a Tin    buzz(z) pat(a) jam(j) nip(p)
+ 31  p a t s h e   Dot Digs         pat(t) it(t) sock(o) has(s) hen(e) bed(e) red(e) dog(g) dig(g) dads(d)
+ 32  r p a t e n   Sam and the Map  grin(g) hops(o) up(u) sam(m) sams(m) it(i) steps(e) gets(g) tin(t) an(n) ant(t) is(s) map(p) pins(p)
+ 33  d o g k e b   Red Truck        get(g) tugs(g) kicks(k) kicks(k) stuck(k) ten(e) rabbit(i) truck(k) the(u) mud(u) mum(u)
+ 34  h p t s e g   Ants in a Tin    hat(h) hid(h) pants(p) stands(t) sad(s) red(r) red(r) in(i) pants(p)
+ 35  m i u th p    Pat Sat          big(g) mum(u) the(u) taps(p)
+ 36  o k s r f l   Hen Has a Hat    dog(g) not(o) back(k) rabbit(b) rabbit(b) rabbit(b) frog(f) fell(f) fell(f) felt(l) felt(l) flip(l) hen(h) hat(h) hops(h) steps(e)
+ 37  h p g u f l   The Sock         hid(h) pat(p) digs(g) mum(u) tugs(g) felt(l) felt(l) fantastic(f) flip(l) plop(l) sock(k) spots(p) gets(g) second(e)
+ 38  o k e th f l  Dot Digs         sock(s) bed(e) gets(e) the(th) the(th) frog(f) fell(l) log(l) felt(l) dog(g) pots(p)
+ 39  p g u h f e   Sam and the Map  tap(p) got(o) tugs(u) has(h) hat(h) hid(h) frog(f) fantastic(f) damp(p) dad(a)
+ 40  s k th l f e  Red Truck        cat(k) sock(k) the(th) log(l) frog(f) gets(g) second(e) red(e) truck(k) stuck(k) ducks(k) get(e) on(o) tugs(g)
+ 41  p a u h f o   Ants in a Tin    pats(t) rabbit(r) mums(u) hat(h) hid(h) off(o) off(o) fantastic(k) flip(l) ant(t)
+ 42  g k e th f o  Pat Sat          grin(g) bed(e) the(th) the(th) flip(l) not(o) pots(o) tap(t)
+ 43  l t u r f g   Hen Has a Hat    log(l) plop(l) red(e) grin(r) off(f) fantastic(f) hen(h) has(h) hid(h) in(n) the(th) bed(e)
+ 44  h o e th r l  The Sock         hid(h) second(e) the(th) rabbit(r) plop(l) flip(l) sock(k) kicks(k)
+ 45  n f k e r l   Dot Digs         an(n) an(n) flip(l) frog(r) cat(k) sock(k) bed(d) truck(k) grin(r) is(i) dig(i) stop(s)
+ 46  th h s i r l  Sam and the Map  hops(h) hen(h) stop(s) digs(i) dig(i) frog(r) red(r) fell(l) sad(d) map(p) and(d)
+ 47  n d k p r l   Red Truck        not(o) stuck(k) back(k) back(k) taps(p) rabbit(r) rabbit(r) log(l) plop(l) mums(u) on(o)
+ 48  s i h p r l   Ants in a Tin    tin(i) spins(p) stop(o) red(r) red(r) grin(r) ant(n) nip(n)
+ 49  o k u th r n  Pat Sat          stuck(k) back(k) tugs(g) rabbit(r) rabbit(r) ten(n) sat(t)
+ 50  p i h l r n   Hen Has a Hat    stop(t) hops(h) log(l) plop(l) rabbit(b) a(a) hid(h) in(n) the(th)
+ 51  t g k a x v   Frog on a Log    gets(g) tugs(g) sock(k) fox(x) six(x) of(v) van(v) frog(o) felt(l) fell(l) flip(l)
+ 52  n r th b j z  The Sock         ten(e) rabbit(b) big(b) back(b) buzz(z) in(i) gets(g) sock(s)
+ 53  h l o g w qu  Dot Digs         hen(h) dot(t) not(t) went(w) quick(qu) digs(g) and(n) dig(g) stop(t)
+ 54  k x v i y j   Sam and the Map  sock(o) six(x) of(v) van(v) jam(j) sam(s)
+ 55  th b z t x v  Red Truck        rabbit(b) rabbit(b) bed(b) buzz(z) six(x) of(v) mums(u) red(e) truck(u) ducks(u) mum(u)
+ 56  n g h l x v   Ants in a Tin    fantastic(k) hat(h) hat(h) log(l) of(v) van(v)
+ 57  w qu j y x v  Pat Sat          went(w) quick(qu) jam(j) yum(y) six(x)
+ 58  e u th b x v  Hen Has a Hat    the(th) fox(x) six(x) van(v) a(a) gets(e)
+ 59  z k h l x v   Frog on a Log    buzz(z) ducks(u) hid(h) felt(l) fox(x) of(v) van(v) fell(e)
+ 60  j w qu y x v  The Sock         jam(j) went(w) quick(qu) yum(y) fox(x) cat(k) second(e)

@@ -10,32 +10,32 @@ fay misses two weeks in five, and forgets.
                      Stories  Stories    Too          Drills
 Learner  Rules     at switch   at end  early  Drills  needed  Misread
 
-ada      old               7        9      2     306     27%      11%
-         switched          7       14      2     313     32%      11%
-         new               8       14      0     312     35%      13%
+ada      old               6        9      2     306     25%      10%
+         switched          6       12      2     307     34%      12%
+         new               8       14      0     316     36%      13%
 
-ben      old               3        6      2     292     33%      17%
-         switched          3        8      4     302     43%      20%
-         new               6        8      0     316     46%      20%
+ben      old               3        5      2     290     30%      17%
+         switched          3        8      2     296     50%      20%
+         new               6        8      2     322     50%      21%
 
-cleo     old               8        9      9     327     54%      11%
-         switched          8        8      8     330     58%      11%
-         new               4        8      2     310     55%       8%
+cleo     old               6       11     11     326     61%      12%
+         switched          6        8      7     331     55%      10%
+         new               4        8      1     306     54%       8%
 
-dev      old               3        5      2     286     33%      19%
+dev      old               3        6      2     291     34%      19%
          switched          3        8      5     301     50%      24%
-         new               5        8      4     318     54%      25%
+         new               5        8      4     307     59%      24%
 
 eli      old               3        4      1     314     15%      21%
-         switched          3        8      2     322     27%      25%
-         new               5        8      0     327     28%      27%
+         switched          3        8      1     323     32%      26%
+         new               6        8      1     328     34%      28%
 
-fay      old               3        5      2     202     43%      23%
-         switched          3        5      2     205     46%      25%
-         new               4        7      2     223     49%      26%
+fay      old               3        5      2     202     43%      22%
+         switched          3        6      2     212     49%      26%
+         new               4        6      0     224     53%      27%
 
-Stories kept open at the handover: 27 of 27.
-The new rules blamed a sound that was really misread in 57% of 2,663 mistakes,
+Stories kept open at the handover: 24 of 24.
+The new rules blamed a sound that was really misread in 58% of 2,665 mistakes,
 leaving out careless slips. Picking one of the word's sounds at random would score 36%.
 
 Too early: the learner didn't really know enough of the story's sounds when it opened.
