@@ -352,3 +352,24 @@ test "a sound is met by a try under the old rules, but not by a drill line" {
   expect run_child(record, stories: fish_and_chips) == 0
   expect Stdout.out == expected_unmet_after_switch
 }
+
+// The owner gave these too. README.md quotes the first.
+const expected_mia: [u8] = embed "expected/mia.txt"
+const expected_line_breaks: [u8] = embed "expected/line_breaks.txt"
+
+const pat_and_ship = "# Pat\nPat sat.\n# Ship\nPat is in a ship.\n"
+
+const mia = "# Mia, from Monday 4 January\n1 right pat pat pat pat pat\n1 switch\n2 drill s a\n"
+  + "2 right sat at\n2 wrong is\n2 story 1\n2 right Pat sat.\n"
+
+test "Mia's record is read the same with CR alone for its line ends" {
+  expect run_child(mia.replace("\n", each("\n", "\r")), stories: pat_and_ship) == 0
+  expect Stdout.out == expected_mia
+}
+
+test "any line break ends a title or a comment" {
+  stories = "# Ship\rThe king had fish and chips.\nPat sat.\r# Tap\u{2028}Tap.\u{2029}"
+    + "# Tin\u{b}A tin.\u{c}# Dog\u{85}A dog.\n"
+  expect run_child("# Monday (am)\u{2028}1 right pat pat pat pat pat\r\n", stories: stories) == 0
+  expect Stdout.out == expected_line_breaks
+}
