@@ -1,3 +1,5 @@
+import ./samples { LineBreak, TypedFile }
+
 test "stories have their words and sounds" {
   stories = parse("\u{feff}# One\r\nDad sat.\r\nDad!\n\n# Two\nShe did.")
   expect stories.map(story => story.title) == ["One", "Two"]
@@ -63,6 +65,35 @@ test "each story has just its own words, in order" (bodies: List<List<Line>>) {
   }
 
   expect parse(text).map(story => story.words.map(word => word.text)) == expected
+}
+
+type Part = title | words | blank
+
+test "whichever breaks end its lines, a file has the same stories and line numbers" (
+  first_ending: LineBreak,
+  parts: List<(Part, LineBreak)>,
+) {
+  var file = TypedFile {}, expected: List<(Text, List<Text>)> = [("First", ["a"])]
+  file.add("# First", first_ending)
+  file.add("A", first_ending)
+  for (part, ending) in parts {
+    match part {
+      :title => {
+        file.add("# Next", ending)
+        file.add("Ship", ending)
+        expected.push(("Next", ["ship"]))
+      }
+      :words => {
+        file.add("The king", ending)
+        expected[expected.size - 1].1 += ["the", "king"]
+      }
+      :blank => file.add("", ending)
+    }
+  }
+
+  expect parse(file.text).map(story => (story.title, story.words.map(word => word.text)))
+    == expected
+  expect parse(file.text + "#") fails Problem.no_title(file.next_line_number)
 }
 
 // The claim on `parse` can't see whether Python reads to the end of a line or a word.

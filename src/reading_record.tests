@@ -1,3 +1,5 @@
+import ./samples { LineBreak, TypedFile }
+
 fn tries_of(text: Str, is_right: Bool) -> List<Try> {
   OldTutor.break_into_words(text).map(word => Try { word, is_right })
 }
@@ -21,6 +23,28 @@ test "blank lines, comments, extra spacing and Windows' line endings make no dif
   text = "\u{feff}# Mia\r\n \t\r\n\t# 2 switch\r\n \t1\t \tright  pat\tsat \r\n\u{a0}\n1 switch\t"
   expect parse(text, 1) == parse("1 right pat sat\n1 switch\n", 1)
   expect parse(each("", "\n", "#"), 1) == [Entry { day: 0 }]
+}
+
+table SampleLine | text: Str {
+  blank          | ""
+  comment        | "# Monday"
+  right          | "1 right Pat sat."
+  wrong          | "1 wrong tap"
+  drill          | "1 drill s a"
+  story          | "1 story 1"
+  allow          | "1 allow 4"
+}
+
+test "whichever breaks end its lines, a record has the same reading and line numbers" (
+  lines: List<(SampleLine, LineBreak)>,
+) {
+  var file = TypedFile {}
+  for (line, ending) in lines { file.add(line.text, ending) }
+  expect parse(file.text, 1) == parse(lines.map(((line, _)) => line.text).join("\n"), 1)
+  expect parse(file.text + "nonsense", 1) fails BadLine {
+    line_number: file.next_line_number,
+    problem: :bad_day,
+  }
 }
 
 test "words are taken as in a story's text" {
