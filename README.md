@@ -27,6 +27,9 @@ Fourteen stories are built in. To use your own, start each with `#` and its titl
     printf '# Pat\nPat sat.\n# Ship\nPat is in a ship.\n' > tmp/mine.txt
     tmp/main compare --stories tmp/mine.txt
 
+In a file of stories or a record, a line ends at LF, CR, CR LF, a vertical tab, a form feed, U+0085,
+U+2028 or U+2029. Line numbers count them all.
+
 The word breakdown goes by spelling, so it gets words such as "he's", "we'll" and "house" wrong, and a
 story can then open early or late. `sounds` shows how a word will be taken:
 
@@ -126,10 +129,8 @@ For a longer example, `tmp/main learner cleo --record` prints the record of Cleo
 ## What's proved
 These are about the new rules, and hold whatever Python answers. They cover runs that finish, and
 don't rule out a crash. Three jobs around them are only tested: all that Python does (finding words
-and their sounds, and the old rules), reading a record's lines, and printing the reports.
-
-A file's lines have to end in LF or CR LF. After any other break, such as CR alone, text can become
-part of a title or a comment, and go uncounted with no warning (see REVIEWS.md).
+and their sounds, and the old rules), splitting files into lines and reading a record's, and printing
+the reports.
 
 ### Stories
 - **No story is taken away.** The new rules start with exactly the stories that the old tutor hands

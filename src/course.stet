@@ -1,5 +1,6 @@
 // The stories in teaching order, broken into words and sounds by the old tutor.
 import unicode
+import ./line_breaks
 import ./old_tutor { OldTutor, Sound, Word }
 
 const built_in_bytes: [u8] = embed "stories.txt"
@@ -71,12 +72,12 @@ spec fn has_every_word(stories: [Story], lines: [Str], end: Int) -> Bool {
 pub fn parse(text: Str) -> List<Story> {
   // No word is left out, so no sound goes uncounted when its story is offered.
   claim if succeeds {
-    given = text.trim_prefix("\u{feff}").lines()
+    given = line_breaks.split(text.trim_prefix("\u{feff}"))
     has_every_word(result, given, given.size)
   }
 
   var stories = List<Story>()
-  lines = text.trim_prefix("\u{feff}").lines()
+  lines = line_breaks.split(text.trim_prefix("\u{feff}"))
   for index, line in lines {
     invariant has_every_word(stories, lines, index)
 

@@ -21,7 +21,7 @@ test "a title may be indented with any kind of space" {
 }
 
 test "a title that has run into the line before it is refused" {
-  expect parse("# One\nPat sat.{each("", " ", "\r")}# Two\nShip.") fails Problem.misplaced_title(2)
+  expect parse("# One\nPat sat.{each("", " ", "\t")}# Two\nShip.") fails Problem.misplaced_title(2)
 }
 
 table Spacing     | text: Str {
@@ -40,7 +40,7 @@ test "however stories are joined, all are kept or the course is refused" (
     text.add(joint.map(spacing => spacing.text).join("") + "# Pat\nPat sat.")
   }
 
-  if joints.all(joint => joint.has(:newline)) {
+  if joints.all(joint => joint.any(spacing => spacing is not :space | :no_break_space)) {
     expect parse(text).map(story => story.words.size) == List.filled(joints.size + 1, 2)
   } else {
     expect parse(text) fails Problem.misplaced_title(_)

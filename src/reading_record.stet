@@ -1,4 +1,5 @@
 // A record of one child's reading, in the form that a teacher keeps it. README.md describes it.
+import ./line_breaks
 import ./old_tutor { Day, OldTutor, Sound, Unreadable, Word }
 import ./progress { Try }
 
@@ -72,7 +73,7 @@ pub fn parse(text: Str, story_count: Int) -> List<Entry> {
 
   listed = OldTutor.listed_sounds()
   var entries: List<Entry> = [Entry { day: 0 }], has_switched = false
-  for index, line in text.lines() {
+  for index, line in line_breaks.split(text) {
     if line.is_blank() or line.trim_start().starts_with("#") { continue }
 
     line_number = index + 1

@@ -88,7 +88,8 @@ test problem_in {
   "1 wrong ..."                   => :no_words
   "1 drill "                      => :no_sounds
   "1 right pat r2d2"              => :unreadable(Unreadable { word: "r2d2" })
-  "1 right pat\r2 right sat"      => :unreadable(Unreadable { word: "2" })
+  "1 right pat 2 right sat"       => :unreadable(Unreadable { word: "2" })
+  "1 right pat\r2 right sat"      => none
   "1 right pat # well done"       => :late_comment
   "1 right pat#"                  => :late_comment
   "1 switch #"                    => :late_comment
@@ -132,7 +133,7 @@ test "the first bad line is named, counting those that are skipped" {
 test "any text is read, or refused at one of its lines" (start: Text, rest: Text) {
   text = "{start}\n1 {each("right", "drill", "story", "allow", "")} {rest}"
   _ = parse(text, 3) catch bad {
-    expect 1 <= bad.line_number <= text.lines().size
+    expect 1 <= bad.line_number <= line_breaks.split(text).size
     return
   }
 }
