@@ -373,3 +373,21 @@ test "any line break ends a title or a comment" {
   expect run_child("# Monday (am)\u{2028}1 right pat pat pat pat pat\r\n", stories: stories) == 0
   expect Stdout.out == expected_line_breaks
 }
+
+test "a mistake on a right line is refused, with what to write instead" {
+  expect run_child("0 switch\r\n\r1 right Pat sat, wrong tap\n", stories: pat_and_ship) == 1
+  expect Stdout.out == ""
+  expect Log.lines == [
+    `nextstory: "record.txt": line 3: put right and wrong tries on separate lines, each with its `
+      + `day. If the child tried the word "wrong", give it a line of its own`,
+  ]
+}
+
+test "a remark in brackets is refused, with what to write instead" {
+  expect run_child("0 switch\n1 wrong ship (said sip)\n", stories: pat_and_ship) == 1
+  expect Stdout.out == ""
+  expect Log.lines == [
+    `nextstory: "record.txt": line 2: leave out the brackets, and put any remark on a line of its `
+      + "own that starts with #",
+  ]
+}
