@@ -123,6 +123,60 @@ test problem_in {
   "1 switch\n2 story 1\n3 switch" => :second_switch
 }
 
+// A word as a teacher might type it, with some punctuation after it.
+type SampleWord = pat | right | wrong | bright | wrongs
+type Capitals = lower | title | upper
+data TypedWord { word: SampleWord, capitals: Capitals, gap: Gap }
+
+table Gap    | text: Str {
+  space      | " "
+  comma      | ","
+  colon      | ": "
+  hyphen     | "-"
+  quotes     | "” “"
+  apostrophe | "' "
+}
+
+fn TypedWord.text(self) -> Text {
+  name = @word.name
+  spelled: Text = match @capitals {
+    :lower => name
+    :title => name[..1].upper_ascii() + name[1..]
+    :upper => name.upper_ascii()
+  }
+
+  spelled + @gap.text
+}
+
+test "a line is taken just when it can't be telling of both right and wrong tries" (
+  is_right: Bool,
+  first: TypedWord,
+  others: List<TypedWord>,
+) {
+  (kind, other_kind) = if is_right { ("right", "wrong") } else { ("wrong", "right") }
+  typed = [first] + others
+  line = "1 {kind} {typed.map(word => word.text()).join("")}"
+  names = typed.map(word => word.word.name)
+  if others.is_empty() or not names.has(other_kind) {
+    expect parse(line, 1)[1].tries == tries_of(names.join(" "), is_right)
+  } else {
+    expect parse(line, 1) fails BadLine { line_number: 1, .. }
+  }
+}
+
+test "a bracket anywhere in a line is refused, unless the line is a comment" {
+  line = each(SampleLine.all).text
+  bracket = each("(", ")", "[", "]", "\{", "}")
+  for at in 0..=line.size {
+    marked = "{line[..at]}{bracket}{line[at..]}"
+    if marked.starts_with("#") {
+      expect parse(marked, 1) == [Entry { day: 0 }]
+    } else {
+      expect parse(marked, 1) fails BadLine { line_number: 1, .. }
+    }
+  }
+}
+
 test "the first bad line is named, counting those that are skipped" {
   expect parse("# Mia\n\n2 right pat\n1 right pat\nnonsense", 1) fails BadLine {
     line_number: 4,
