@@ -63,9 +63,17 @@ those with no reading. Start each line with its day, and never go back to an ear
 | `3 switch` | The new rules take over, after all of this day's reading. `0 switch` starts with them |
 | `3 allow 4` | From this day on, a new story may have 4 unmastered sounds. Give one number, from 0 to 39 |
 
-Words needn't be in the course. Blank lines are skipped, and so are those that start with `#`, but a
-comment can't follow anything else. If a line is wrong, the command names it and prints no report.
-Here is mia.txt:
+Words needn't be in the course. Blank lines are skipped, and so are comments, which start with `#`.
+Three limits keep your remarks from counting as reading:
+
+- A comment can't follow anything else on its line.
+- Only a comment may have any of `( ) [ ] { }`. Stories may have them, so leave them out when you copy
+  a story's words. For `3 wrong ship (said sip)`, write `3 wrong ship`, and `# said sip` below it.
+- A `right` line may have the word "wrong", and a `wrong` line the word "right", only as its one word,
+  whatever its capitals and punctuation. For `3 right Pat sat, wrong tap`, write `3 right Pat sat`, and
+  `3 wrong tap` below it. If the child correctly read "wrong", give it the line `3 right wrong`.
+
+If a line breaks these or any other rule, the command names it and prints no report. Here is mia.txt:
 
     # Mia, from Monday 4 January
     1 right pat pat pat pat pat

@@ -7,6 +7,11 @@ test "stories have their words and sounds" {
   expect stories[1].sounds.keys() == ["sh", "ee", "d", "i"]
 }
 
+test "a story may have brackets, and the words right and wrong" {
+  expect parse("# One\n(Right) [or] \{wrong}")[0].words.map(word => word.text)
+    == ["right", "or", "wrong"]
+}
+
 test "a damaged course is refused" {
   expect parse("\n") fails Problem.no_stories
   expect parse("\nPat sat.") fails Problem.no_title(2)

@@ -378,8 +378,8 @@ test "a mistake on a right line is refused, with what to write instead" {
   expect run_child("0 switch\r\n\r1 right Pat sat, wrong tap\n", stories: pat_and_ship) == 1
   expect Stdout.out == ""
   expect Log.lines == [
-    `nextstory: "record.txt": line 3: put right and wrong tries on separate lines, each with its `
-      + `day. If the child tried the word "wrong", give it a line of its own`,
+    `nextstory: "record.txt": line 3: put right and wrong tries on separate lines, `
+      + "and a try at the word wrong on its own",
   ]
 }
 

@@ -4,6 +4,7 @@ import ./old_tutor { Day, OldTutor, Sound, Unreadable, Word }
 import ./progress { Try }
 
 const separators = ascii_set(" \t")
+const brackets = ascii_set(`()[]{}`)
 
 // What an allow line may give. There are 39 sounds, so the most opens any story.
 pub type Allowance = Int where 0 <= it <= 39
@@ -30,6 +31,8 @@ pub type Problem =
   | no_sounds
   | unreadable(Unreadable)
   | late_comment
+  | bracket
+  | mixed_tries(word: Text)
   | unlisted_sound(Text)
   | unknown_story(story_count: Int)
   | bad_allowance
@@ -46,6 +49,10 @@ pub Problem is Shown {
       :no_sounds => "there are no sounds"
       :unreadable(word) => "{word}"
       :late_comment => "a # comment needs a line of its own"
+      :bracket =>
+        "leave out the brackets, and put any remark on a line of its own that starts with #"
+      :mixed_tries(word) =>
+        "put right and wrong tries on separate lines, and a try at the word {word} on its own"
       :unlisted_sound(sound) => "the sound {sound} isn't listed"
       :unknown_story(story_count) => "expected one story's number, from 1 to {story_count}"
       :bad_allowance => "expected one number of sounds, from 0 to 39"
@@ -97,14 +104,15 @@ pub fn parse(text: Str, story_count: Int) -> List<Entry> {
 pub fn last_day(entries: [Entry]) -> Day { entries.last()?.day else 0 }
 
 fn parse_line(line: Str, listed: [Sound], story_count: Int) -> (Day, Event) {
-  // The old tutor would drop it as punctuation, and the comment would count as reading.
+  // The old tutor would drop these as punctuation, and the remark would count as reading.
   if line.has('#') { fail Problem.late_comment }
+  if line.find_in(brackets) is not none { fail Problem.bracket }
 
   parts = line.split_in(separators).filter(part => not part.is_empty())
   day = parse_day(parts[0]) else fail Problem.bad_day
   event: Event = match parts[1..] {
-    ["right", ..] => :tried(parse_words(parts[2..]), true)
-    ["wrong", ..] => :tried(parse_words(parts[2..]), false)
+    ["right", ..] => :tried(parse_words(parts[2..], other_kind: "wrong"), true)
+    ["wrong", ..] => :tried(parse_words(parts[2..], other_kind: "right"), false)
     ["drill", ..] => :drilled(parse_sounds(parts[2..], listed))
     ["story", ..] =>
       :story(parse_story(parts[2..], story_count) else fail Problem.unknown_story(story_count))
@@ -119,9 +127,15 @@ fn parse_line(line: Str, listed: [Sound], story_count: Int) -> (Day, Event) {
 
 fn parse_day(part: Str) -> Day? { Day.of(try part.parse_digits(10)) }
 
-fn parse_words(parts: [Str]) -> List<Word> {
+fn parse_words(parts: [Str], other_kind: Str) -> List<Word> {
   words = OldTutor.break_into_words(parts.join(" ")) catch word { fail Problem.unreadable(word) }
   if words.is_empty() { fail Problem.no_words }
+
+  // By itself, it can only be a word that the child tried.
+  if words.size > 1 and words.any(word => word.text == other_kind) {
+    fail Problem.mixed_tries(other_kind)
+  }
+
   words
 }
 

@@ -48,8 +48,8 @@ test "whichever breaks end its lines, a record has the same reading and line num
 }
 
 test "words are taken as in a story's text" {
-  expect parse("1 wrong “Pat's” hat—right,wrong", 1)[1].tries
-    == tries_of("pats hat right wrong", false)
+  expect parse("1 wrong “Pat's” hat—bright,wrong", 1)[1].tries
+    == tries_of("pats hat bright wrong", false)
 }
 
 test "the first and last days" {
@@ -93,6 +93,11 @@ test problem_in {
   "1 right pat # well done"       => :late_comment
   "1 right pat#"                  => :late_comment
   "1 switch #"                    => :late_comment
+  "1 right pat # (slowly)"        => :late_comment
+  "1 drill s [twice]"             => :bracket
+  "1 right wrong wrong"           => :mixed_tries("wrong")
+  "1 wrong Right-o"               => :mixed_tries("right")
+  "1 wrong “Right!”"              => none
   "1 drill s c"                   => :unlisted_sound("c")
   "1 drill S"                     => :unlisted_sound("S")
   "1 drill s, a"                  => :unlisted_sound("s,")
