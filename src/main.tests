@@ -356,6 +356,7 @@ test "a sound is met by a try under the old rules, but not by a drill line" {
 // The owner gave these too. README.md quotes the first.
 const expected_mia: [u8] = embed "expected/mia.txt"
 const expected_line_breaks: [u8] = embed "expected/line_breaks.txt"
+const expected_apostrophes: [u8] = embed "expected/apostrophes.txt"
 
 const pat_and_ship = "# Pat\nPat sat.\n# Ship\nPat is in a ship.\n"
 
@@ -390,4 +391,9 @@ test "a remark in brackets is refused, with what to write instead" {
     `nextstory: "record.txt": line 2: leave out the brackets, and put any remark on a line of its `
       + "own that starts with #",
   ]
+}
+
+test "a misread word with any apostrophe is one mistake" {
+  record = mia + "3 wrong isn\u{2018}t\n3 right Pat\u{ff07}s Pat\u{2032}s\n"
+  expect run_child(record, stories: pat_and_ship) == 0 and Stdout.out == expected_apostrophes
 }
