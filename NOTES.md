@@ -25,7 +25,8 @@
     a drill.
 12. While my child's first locked story has a sound that they've never met, every sitting drills at
     least one such sound.
-13. Which line breaks I type never changes what counts as read, or a story's words.
+13. Which of README.md's line breaks or apostrophes I type never changes what counts as read, or a
+    story's words.
 
 ## Other rules
 - The allowance is 2 unmastered sounds, or `--allow N`. A story that was already open stays open even

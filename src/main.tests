@@ -397,3 +397,35 @@ test "a misread word with any apostrophe is one mistake" {
   record = mia + "3 wrong isn\u{2018}t\n3 right Pat\u{ff07}s Pat\u{2032}s\n"
   expect run_child(record, stories: pat_and_ship) == 0 and Stdout.out == expected_apostrophes
 }
+
+table Apostrophe | text: Str {
+  straight       | "'"
+  right_quote    | "\u{2019}"
+  left_quote     | "\u{2018}"
+  fullwidth      | "\u{ff07}"
+  prime          | "\u{2032}"
+}
+
+// With these, an apostrophe can fall inside a word, at either end, or by itself.
+type Piece = letters | space | apostrophe(Apostrophe)
+
+test "whichever apostrophes are typed, sounds, records and stories have the same words" (
+  pieces: List<Piece>,
+) {
+  var typed = "sat", bare = "sat"
+  for piece in pieces {
+    text = match piece {
+      :letters => "in"
+      :space => " "
+      :apostrophe(kind) => kind.text
+    }
+
+    typed.add(text)
+    if piece is not :apostrophe(_) { bare.add(text) }
+  }
+
+  words = OldTutor.break_into_words(bare)
+  expect output_of(:sounds([typed])) == output_of(:sounds([bare]))
+  expect reading_record.parse("1 wrong {typed}", 1)[1].tries.map(attempt => attempt.word) == words
+  expect course.parse("# One\n{typed}")[0].words == words
+}
