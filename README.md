@@ -30,6 +30,9 @@ Fourteen stories are built in. To use your own, start each with `#` and its titl
 In a file of stories or a record, a line ends at LF, CR, CR LF, a vertical tab, a form feed, U+0085,
 U+2028 or U+2029. Line numbers count them all.
 
+Capitals make no difference to a word, and nor do the apostrophes `'`, `’`, `‘`, `＇` and `′`. Other
+punctuation ends it, so each part of a hyphenated word is a word: "tip-top" is "tip" and "top".
+
 The word breakdown goes by spelling, so it gets words such as "he's", "we'll" and "house" wrong, and a
 story can then open early or late. `sounds` shows how a word will be taken:
 

@@ -25,6 +25,9 @@ TRICKY_WORDS = {
 
 LONG_VOWELS = {"a": "ai", "e": "ee", "i": "igh", "o": "oa", "u": "oo"}
 
+# These are left out of a word, where other punctuation ends it.
+APOSTROPHES = "'\u2018\u2019\u2032\uff07"
+
 MASTERY_STREAK = 5
 
 # The days until a sound's review, by its streak. Longer streaks use the last one.
@@ -44,7 +47,7 @@ class UnreadableWord(ValueError):
 
 def words_in(text):
     """Returns the words in lower case, without punctuation, so "Cat!" and "cat" are one word."""
-    joined = re.sub("['’]", "", text.lower())
+    joined = re.sub(f"[{APOSTROPHES}]", "", text.lower())
     return "".join(" " if unicodedata.category(c).startswith("P") else c for c in joined).split()
 
 
