@@ -429,3 +429,10 @@ test "whichever apostrophes are typed, sounds, records and stories have the same
   expect reading_record.parse("1 wrong {typed}", 1)[1].tries.map(attempt => attempt.word) == words
   expect course.parse("# One\n{typed}")[0].words == words
 }
+
+test "a story with a sign or a digit is refused at its line, though a title may have one" {
+  (line, word) = each(("Pat & Tat sat.", `"&"`), ("＃ Ship", `"＃"`), ("Pat has 3 cats.", `"3"`))
+  expect run_child("1 right pat sat\n", stories: "# Pat & Tat\nPat sat.\n{line}\n") == 1
+  expect Stdout.out == ""
+  expect Log.lines == ["nextstory: line 3: {word} can't be broken into the listed sounds"]
+}
