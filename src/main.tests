@@ -436,3 +436,29 @@ test "a story with a sign or a digit is refused at its line, though a title may 
   expect Stdout.out == ""
   expect Log.lines == ["nextstory: line 3: {word} can't be broken into the listed sounds"]
 }
+
+// The signs that are read aloud or start a title, and some characters that spell no sound.
+fn each_unreadable() -> Str { each("&", "@", "%", "＆", "＠", "％", "＃", "3", "+", "é") }
+
+test "what can't be sounded out is refused in any place, and its line is named" {
+  sign = each_unreadable()
+  word = each("{sign}", "{sign}pat", "pat{sign}sat", "pat{sign}")
+  text = each("{word}", "{word} sat.", "Tat, “{word}”!")
+  expect run("sounds {text}") == 1
+  expect run_child("# Mia\n1 {each("right", "wrong")} {text}") == 1
+  expect run_child("", stories: "# One\nPat.\n\n{text}\n# Two\nSat.") == 1
+
+  reason = "\"{word}\" can't be broken into the listed sounds"
+  expect Stdout.out == ""
+  expect Log.lines == [
+    "nextstory: {reason}",
+    "nextstory: \"record.txt\": line 2: {reason}",
+    "nextstory: line 4: {reason}",
+  ]
+}
+
+test "a title or a comment may have what can't be sounded out" {
+  sign = each_unreadable()
+  expect run_child("# Mia {sign} Leo", stories: "# Pat {sign} Tat\nPat sat.") == 0
+  expect Stdout.out.contains("\n1. Pat {sign} Tat: locked, 2 to go. Unmastered: p a t s\n")
+}
