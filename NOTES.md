@@ -62,8 +62,7 @@
 - That story's two drills are for its unmastered sounds that aren't among the sitting's reviews: first
   those that the child has never met, and then the others, each in the story's order. A try under
   either rules meets a word's sounds.
-- Capitals, apostrophes and punctuation are ignored. A word with anything else but a to z is refused.
-  Titles aren't sounded out. A `#` in a story's text is refused, since it may be a run-in title.
+- Titles aren't sounded out. A `#` in a story's text is refused, since it may be a run-in title.
 - The breakdown goes by spelling and a short list of tricky words, so "is" ends in s, and "snow" has
   the sound in "cow". It knows no contractions, so "he's" is h e s, and "we'll" is the same word as "well".
 - The blame score pools the new track's mistakes with the switched track's after the switch.

@@ -33,6 +33,10 @@ U+2028 or U+2029. Line numbers count them all.
 Capitals make no difference to a word, and nor do the apostrophes `'`, `’`, `‘`, `＇` and `′`. Other
 punctuation ends it, so each part of a hyphenated word is a word: "tip-top" is "tip" and "top".
 
+A word with anything else but a to z is refused, and in a file, its line is named. That includes digits,
+`&`, `@`, `%` and the fullwidth `＆`, `＠`, `％` and `＃`, so write "and" for `&`, and "three" for 3.
+Titles and a record's comments may have any of them.
+
 The word breakdown goes by spelling, so it gets words such as "he's", "we'll" and "house" wrong, and a
 story can then open early or late. `sounds` shows how a word will be taken:
 

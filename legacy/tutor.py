@@ -28,6 +28,10 @@ LONG_VOWELS = {"a": "ai", "e": "ee", "i": "igh", "o": "oa", "u": "oo"}
 # These are left out of a word, where other punctuation ends it.
 APOSTROPHES = "'\u2018\u2019\u2032\uff07"
 
+# Unicode calls these punctuation, but they're read aloud or start a title. So they stay in their
+# word, which break_word then refuses.
+SIGNS = "&@%＆＠％＃"
+
 MASTERY_STREAK = 5
 
 # The days until a sound's review, by its streak. Longer streaks use the last one.
@@ -48,7 +52,11 @@ class UnreadableWord(ValueError):
 def words_in(text):
     """Returns the words in lower case, without punctuation, so "Cat!" and "cat" are one word."""
     joined = re.sub(f"[{APOSTROPHES}]", "", text.lower())
-    return "".join(" " if unicodedata.category(c).startswith("P") else c for c in joined).split()
+    return "".join(" " if _is_punctuation(c) else c for c in joined).split()
+
+
+def _is_punctuation(character):
+    return unicodedata.category(character).startswith("P") and character not in SIGNS
 
 
 def break_word(word):

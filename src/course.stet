@@ -1,7 +1,7 @@
 // The stories in teaching order, broken into words and sounds by the old tutor.
 import unicode
 import ./line_breaks
-import ./old_tutor { OldTutor, Sound, Word }
+import ./old_tutor { OldTutor, Sound, Unreadable, Word }
 
 const built_in_bytes: [u8] = embed "stories.txt"
 
@@ -30,6 +30,7 @@ pub type Problem =
   | no_stories
   | no_title(line_number: Int)
   | misplaced_title(line_number: Int)
+  | unreadable(line_number: Int, Unreadable)
   | no_words(title: Text)
 
 pub Problem is Shown {
@@ -38,6 +39,7 @@ pub Problem is Shown {
       :no_stories => "there are no stories"
       :no_title(line_number) => "line {line_number}: a story has to start with # and its title"
       :misplaced_title(line_number) => "line {line_number}: a # title needs a line of its own"
+      :unreadable(line_number, word) => "line {line_number}: {word}"
       :no_words(title) => "the story {title} has no words"
     }
   }
@@ -90,7 +92,11 @@ pub fn parse(text: Str) -> List<Story> {
 
       // The old tutor would drop it as punctuation, and two stories would become one.
       if line.has('#') { fail Problem.misplaced_title(index + 1) }
-      story.add(OldTutor.break_into_words(line))
+      words = OldTutor.break_into_words(line) catch word {
+        fail Problem.unreadable(index + 1, word)
+      }
+
+      story.add(words)
     }
   }
 

@@ -17,7 +17,7 @@ test "a damaged course is refused" {
   expect parse("\nPat sat.") fails Problem.no_title(2)
   expect parse("#\nPat sat.") fails Problem.no_title(1)
   expect parse("# One\n...\n# Two\nPat sat.") fails Problem.no_words("One")
-  expect parse("# One\n3 cats") fails old_tutor.Unreadable { word: "3" }
+  expect parse("# One\n3 cats") fails Problem.unreadable(2, Unreadable { word: "3" })
 }
 
 test "a title may be indented with any kind of space" {
