@@ -83,11 +83,10 @@ pub fn parse(text: Str) -> List<Story> {
   for index, line in lines {
     invariant has_every_word(stories, lines, index)
 
-    if line.is_blank() { continue }
     if unicode.trim(line).strip_prefix("#") is some(title) {
       if title.is_blank() { fail Problem.no_title(index + 1) }
       stories.push(Story.new(unicode.trim(title)))
-    } else {
+    } else if not line.is_blank() {
       edit story = stories.last() else fail Problem.no_title(index + 1)
 
       // The old tutor would drop it as punctuation, and two stories would become one.
