@@ -180,8 +180,11 @@ that mastery comes at 85% are only tested.
 ### Reviews and drills
 - **Reviews are in order.** The due sounds are exactly those whose review date has come, longest
   overdue first, and a planned sitting's drills begin with the first four. Any date that a try sets is
-  1 to 16 days ahead. The doubling, the order of ties, each drill's words and the drills for the next
-  story are only tested.
+  1 to 16 days ahead. The doubling, the order of ties and each drill's words are only tested.
+- **A sound that's never been met gets a drill.** While the story that a child is working toward has
+  such sounds, every planned sitting drills at least one. A first try, right or wrong, meets just its
+  word's sounds, a drill meets none, and the handover keeps those that Python exports. That this story
+  is the first locked one, and just which two of its sounds are drilled, are only tested.
 - **A blamed sound keeps its place.** It's due on the day after its wait begins. No reading ends the
   wait, or changes its review date or the gap between its reviews. Drilling a sound ends its wait and
   no other, before any word is read. If it was due, its review moves to the next day. No sound is
@@ -215,6 +218,9 @@ that mastery comes at 85% are only tested.
   on generated records. On those, a lone `0 allow N` gives the same assessment as `--allow N`.
 - An invented learner's record gives their opening days and their next sitting, on generated runs. If
   they'd be away the next day, as Fay can be, that takes `--on`.
+- Each sitting drills a sound of the first locked story that's never been met, if it has one, on
+  generated runs of all three tracks, and for generated children who can't read some sounds.
+- Generated records and stories read the same with any mix of line breaks, or of apostrophes.
 - The invented learners, the lesson plan, the word breakdown, refusing a damaged file of stories or a
   bad record, and the reports are tested by examples.
 - src/expected/ keeps whole reports, including the figures above. The owner gave all but learner.txt,

@@ -231,6 +231,10 @@ fn Child.assessment(self, next_day: PlannedDay) -> Assessment {
     every at in 0..min(due.size, 4) { result.next.drills.get(at)?.sound == due[at] }
   }
 
+  // If the next story has sounds that the child has never met, one of them is among the drills.
+  claim @tutor is :new_rules(rules)
+    and @shelf.drills_an_unmet_sound(result.next.drills.map(drill => drill.sound), rules.progress)
+
   (some(switch), :new_rules(rules)) = (@switch, @tutor) else panic("it follows the handover")
   progress = rules.progress
   met = progress.met_sounds()

@@ -49,6 +49,15 @@ pub fn plan(
   // Rule 6 of NOTES.md rests on this.
   claim every at in 0..min(advice.due.size, 4) { result.get(at)?.sound == advice.due[at] }
 
+  // Rule 12 of NOTES.md. Neither tutor calls a sound mastered before it's met.
+  claim if next_story is some(story) {
+    every sound in story.sounds {
+      if not advice.met.has(sound) and not advice.mastered.has(sound) {
+        result.any(drill => story.sounds.has(drill.sound) and not advice.met.has(drill.sound))
+      }
+    }
+  }
+
   var sounds = copy advice.due.first_items(reviews_per_sitting)
   if next_story is some(story) {
     needed =
@@ -57,7 +66,24 @@ pub fn plan(
     // A met sound comes up for review anyway, but only these drills can bring in an unmet one.
     unmet = needed.filter(sound => not advice.met.has(sound))
     met = needed.filter(sound => advice.met.has(sound))
+    spec reviews = sounds
+    prove every sound in story.sounds {
+      if not advice.met.has(sound) and not advice.mastered.has(sound) {
+        reviews.has(sound) or unmet.has(sound)
+      }
+    }
+
+    spec first_unmet = unmet.first()
     sounds.extend((unmet + met).first_items(new_sounds_per_sitting))
+    prove if first_unmet is some(sound) {
+      sounds[reviews.size] == sound and story.sounds.has(sound) and not advice.met.has(sound)
+    }
+
+    prove every sound in story.sounds {
+      if not advice.met.has(sound) and not advice.mastered.has(sound) {
+        sounds.any(chosen => story.sounds.has(chosen) and not advice.met.has(chosen))
+      }
+    }
   }
 
   sounds.map(sound => Drill { sound, words: easiest(bank.words_with[sound], advice.mastered, day) })

@@ -23,6 +23,9 @@ pub fn Progress.new() -> Progress {
 pub fn Progress.carried_over(record: Record, day: Day) -> Progress {
   claim every sound: Sound { not result.has_read(sound) and not result.is_mastered(sound) }
   claim every sound: Sound { not result.is_waiting(sound) }
+  claim every sound: Sound {
+    result.has_met(sound) == record.sounds.any(entry => entry.sound == sound)
+  }
 
   // A streak is at most one sitting, and reading on the same day won't make it two.
   claim every sound: Sound {
@@ -41,6 +44,8 @@ pub fn Progress.carried_over(record: Record, day: Day) -> Progress {
 
   Progress { skills, today: day }
 }
+
+pub spec fn Progress.has_met(self, sound: Str) -> Bool { @skills.has(sound) }
 
 // In the order that the child met them.
 pub fn Progress.met_sounds(self) -> List<Sound> { @skills.keys() }
@@ -215,6 +220,13 @@ pub fn Progress.record(edit self, word: Word, is_right: Bool, day: Day) {
 
   claim if day == old @today and (old @words_today).has(word.text) { identical(self, old self) }
 
+  // A first try meets just the word's sounds, whether it's right or wrong.
+  claim if not (old self).is_repeat(word, day) {
+    every sound: Sound {
+      @has_met(sound) == ((old self).has_met(sound) or word.sounds.has(sound))
+    }
+  }
+
   // Mastery is gained only by reading the sound correctly, and only after earlier reading.
   claim every sound: Sound {
     if @is_mastered(sound) and not (old self).is_mastered(sound) {
@@ -284,11 +296,13 @@ fn Progress.credit(edit self, word: Word, day: Day) {
 
   claim every sound: Sound { schedules_ahead(old self, self, sound, day) }
   claim every sound: Sound { keeps_place(old self, self, sound) }
+  claim every sound in word.sounds { @has_met(sound) }
 
   sounds = Set.of(word.sounds)
   for credited in sounds {
     invariant every sound: Sound { schedules_ahead(old self, self, sound, day) }
     invariant every sound: Sound { keeps_place(old self, self, sound) }
+    invariant every sound in sounds { _rest.has(sound) or @has_met(sound) }
     invariant every sound in sounds {
       _rest.has(sound) or counts_sitting_once(old self, self, sound, day)
     }
@@ -322,11 +336,18 @@ fn Progress.share_blame(edit self, word: Word, day: Day) {
   claim every sound: Sound { schedules_ahead(old self, self, sound, day) }
   claim every sound: Sound { keeps_place(old self, self, sound) }
   claim is_blamed(old self, self, (old self).likely_cause(word), day)
+  claim every sound: Sound {
+    @has_met(sound) == ((old self).has_met(sound) or word.sounds.has(sound))
+  }
 
   cause = @likely_cause(word)
   suspects = Set.of(word.sounds).into_list()
   word_doubt = suspects.sum(sound => doubt(@confidence(sound)))
-  for suspect in suspects {
+  for at, suspect in suspects {
+    invariant every sound: Sound {
+      @has_met(sound) == ((old self).has_met(sound) or suspects[..at].has(sound))
+    }
+
     invariant every sound: Sound {
       gains_nothing(old self, self, sound, day)
         and @is_mastered(sound) == (old self).is_mastered(sound)

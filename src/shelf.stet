@@ -1,7 +1,8 @@
 // How far a child has got through the course, which is what their sittings are chosen from.
 import ./course { Story }
 import ./lesson { Advice, Drill, WordBank }
-import ./old_tutor { Day, PlannedDay }
+import ./old_tutor { Day, PlannedDay, Sound }
+import ./progress { Progress }
 
 pub type Shelf {
   stories: [Story],
@@ -20,6 +21,13 @@ pub fn Shelf.reach(edit self, newly_open: Set<Int>, open: Set<Int>) {
 
   while open.has(@first_locked) { @first_locked += 1 }
   if @stories.get(@first_locked) is some(story) { @bank.add(story) }
+}
+
+// Rule 12 of NOTES.md, for a sitting's drills under the new rules.
+pub spec fn Shelf.drills_an_unmet_sound(self, drilled: [Sound], progress: Progress) -> Bool {
+  story = @stories.get(@first_locked) else return true
+  (every sound in story.sounds { progress.has_met(sound) })
+    or drilled.any(sound => story.sounds.has(sound) and not progress.has_met(sound))
 }
 
 pub fn Shelf.drills(self, advice: Advice, day: PlannedDay) -> List<Drill> {

@@ -171,6 +171,11 @@ fn Trial.sit(edit self, day: Day) {
     }
   }
 
+  // If the next story has sounds that the child has never met, one of them is among the drills.
+  claim before Tutor.start_drills(tutor, sounds, _) {
+    if tutor is :new_rules(rules) { (old @shelf).drills_an_unmet_sound(sounds, rules.progress) }
+  }
+
   drills = @shelf.drills(@tutor.advice(day), day)
   drilled = drills.map(drill => drill.sound)
   @tutor.start_drills(drilled, day)

@@ -19,6 +19,7 @@ pub fn Tutor.advice(self, day: PlannedDay) -> Advice {
   claim if self is :new_rules(rules) {
     result.due == rules.progress.due_sounds(day) and every sound: Sound {
       result.mastered.has(sound) == rules.progress.is_mastered(sound)
+        and result.met.has(sound) == rules.progress.has_met(sound)
     }
   }
 
