@@ -78,12 +78,6 @@ pub fn plan(
     prove if first_unmet is some(sound) {
       sounds[reviews.size] == sound and story.sounds.has(sound) and not advice.met.has(sound)
     }
-
-    prove every sound in story.sounds {
-      if not advice.met.has(sound) and not advice.mastered.has(sound) {
-        sounds.any(chosen => story.sounds.has(chosen) and not advice.met.has(chosen))
-      }
-    }
   }
 
   sounds.map(sound => Drill { sound, words: easiest(bank.words_with[sound], advice.mastered, day) })
