@@ -1,9 +1,9 @@
 # Notes
 
 ## Open questions
-1. Should a lower allowance lock a story that's already open? The ticket for `allow` lines says that
-   stories are "judged afresh", and "those over it have to wait". But rules 1 and 9 say that nothing
-   locks an open story, and the ticket doesn't name them. So it stays open, and only locked stories wait.
+1. Should look-alikes of the refused brackets and signs be refused too? Only those that README.md lists
+   are. So `1 wrong ship （said sip）`, with fullwidth brackets, is three mistakes, and a small `﹠`
+   (U+FE60) or a `§` is dropped as punctuation. Likewise `‛` (U+201B) isn't an apostrophe, and ends a word.
 
 ## Rules that must always hold
 1. The handover never locks a story that my child had open, and nothing locks it later.
@@ -30,7 +30,7 @@
 
 ## Other rules
 - The allowance is 2 unmastered sounds, or `--allow N`. A story that was already open stays open even
-  if it has more.
+  if it has more, or if the allowance is lowered.
 - A record's `allow` line takes one number from 0 to 39, which is the allowance from its day until the
   next such line, under either rules. `--allow` covers only the days before the first.
 - Only a day's last `allow` line counts. Wherever it stands, it counts before that day's stories open,
@@ -63,6 +63,7 @@
   those that the child has never met, and then the others, each in the story's order. A try under
   either rules meets a word's sounds.
 - Titles aren't sounded out. A `#` in a story's text is refused, since it may be a run-in title.
+  A file of stories that isn't UTF-8 is refused as a whole, with no line number.
 - The breakdown goes by spelling and a short list of tricky words, so "is" ends in s, and "snow" has
   the sound in "cow". It knows no contractions, so "he's" is h e s, and "we'll" is the same word as "well".
 - The blame score pools the new track's mistakes with the switched track's after the switch.
