@@ -37,6 +37,10 @@ A word with anything else but a to z is refused, and in a file, its line is name
 `&`, `@`, `%` and the fullwidth `＆`, `＠`, `％` and `＃`, so write "and" for `&`, and "three" for 3.
 Titles and a record's comments may have any of them.
 
+Only the brackets, signs and apostrophes that this page lists are special. Other punctuation just ends
+a word, even if it looks like one of them. So `1 wrong ship （said sip）`, with fullwidth brackets, is
+three mistakes, a small `﹠` or a `§` is dropped, and `‛` splits a word in two.
+
 The word breakdown goes by spelling, so it gets words such as "he's", "we'll" and "house" wrong, and a
 story can then open early or late. `sounds` shows how a word will be taken:
 
