@@ -35,7 +35,7 @@ type Child {
   blames: Map<Sound, Int> = Map(),
   switch: Switch? = none,
 }
-  // Rule 9 of NOTES.md: nothing locks a story again, or changes the day that it opened.
+  // Nothing locks a story again, or changes the day that it opened.
   claim every method {
     every position, day in old @opened_on { @opened_on.get(position) == day }
   }
@@ -148,9 +148,9 @@ fn Child.hear(edit self, attempt: Try, day: Day) {
   @words_tried.add_word(attempt.word)
 }
 
-// A story that's open stays open, even if it's over the new allowance (rules 1 and 9 of NOTES.md).
+// A story that's open stays open, even if it's over the new allowance.
 fn Child.set_allowance(edit self, allowance: Size) {
-  // Rule 11 of NOTES.md: under the new rules, nothing else about the child changes.
+  // Under the new rules, nothing else about the child changes.
   claim if old @tutor is :new_rules(_) { identical(self, Child { ..old self, allowance }) }
 
   @allowance = allowance
@@ -163,7 +163,7 @@ fn Child.offer_stories(edit self, day: Day) {
     :new_rules(before) => @has_offered(before.open_stories, old @opened_on)
   }
 
-  // Rule 11 again: whichever stories the allowance opens, the child's progress is as it was.
+  // Whichever stories the allowance opens, the child's progress is as it was.
   claim if old @tutor is :new_rules(before) {
     @tutor is :new_rules(after) and identical(after.progress, before.progress)
   }
@@ -225,7 +225,7 @@ fn Child.assessment(self, next_day: PlannedDay) -> Assessment {
     none => @opened_on.is_empty()
   }
 
-  // The drills begin with the four that are longest overdue, which rule 6 of NOTES.md rests on.
+  // The drills begin with the four that are longest overdue, so a waiting sound's turn comes.
   claim result.next.day == next_day and @tutor is :new_rules(rules) and {
     due = rules.progress.due_sounds(next_day)
     every at in 0..min(due.size, 4) { result.next.drills.get(at)?.sound == due[at] }

@@ -46,10 +46,12 @@ pub fn plan(
   next_story: read Story?,
   day: PlannedDay,
 ) -> List<Drill> {
-  // Rule 6 of NOTES.md rests on this.
+  // The four that are longest overdue come first, so a waiting sound is drilled within ten
+  // sittings.
   claim every at in 0..min(advice.due.size, 4) { result.get(at)?.sound == advice.due[at] }
 
-  // Rule 12 of NOTES.md. Neither tutor calls a sound mastered before it's met.
+  // If the story has sounds that the child has never met, one of them is drilled. Neither tutor
+  // calls a sound mastered before it's met.
   claim if next_story is some(story) {
     every sound in story.sounds {
       if not advice.met.has(sound) and not advice.mastered.has(sound) {

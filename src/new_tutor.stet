@@ -49,8 +49,8 @@ pub fn NewTutor.record(edit self, word: Word, is_right: Bool, day: Day) {
   @progress.record(word, is_right, day)
 }
 
-// Rules 1, 2 and 5 of NOTES.md: the open stories are exactly those that were open before, and those
-// with no more unmastered sounds than are allowed.
+// The open stories are exactly those that were open before, and those with no more unmastered
+// sounds than are allowed.
 pub spec fn NewTutor.has_offered(
   self,
   open_before: Set<Int>,

@@ -170,7 +170,7 @@ pub fn Progress.due_sounds(self, day: PlannedDay) -> List<Sound> {
 
 // Takes all of a sitting's drills, before any word is read. A sound isn't met until it's read.
 pub fn Progress.start_drills(edit self, sounds: [Sound], day: Day) {
-  // Rule 7 of NOTES.md: being chosen is no evidence of what the child knows.
+  // Being chosen is no evidence of what the child knows.
   claim every sound: Sound { has_same_standing(old self, self, sound) }
 
   claim every sound: Sound { is_drilled_if(sounds.has(sound), old self, self, sound, day) }

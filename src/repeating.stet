@@ -1,5 +1,6 @@
-// States rule 3 of NOTES.md for the prover. Each function plays a sitting of any tries, from any
-// earlier progress, and claims what comes of it. The program doesn't call them.
+// States for the prover that repeating one word in a sitting can't establish mastery by itself.
+// Each function plays a sitting of any tries, from any earlier progress, and claims what comes of
+// it. The program doesn't call them.
 part of progress
 
 pub data Try { word: Word, is_right: Bool }

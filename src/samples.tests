@@ -32,7 +32,7 @@ pub fn ready(stories: [Story], mastered: [Sound], allowance: Int) -> Set<Int> {
   positions
 }
 
-// Rule 12 of NOTES.md, for a sitting that follows these tries.
+// If the story has sounds that are in none of the words tried so far, one of them is drilled.
 pub fn drills_an_unmet_sound(drilled: [Sound], first_locked: Story, tried: [Word]) -> Bool {
   unmet = first_locked.sounds.difference(Set.of(tried.flat_map(word => word.sounds)))
   unmet.is_empty() or drilled.any(sound => unmet.has(sound))

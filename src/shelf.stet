@@ -23,7 +23,7 @@ pub fn Shelf.reach(edit self, newly_open: Set<Int>, open: Set<Int>) {
   if @stories.get(@first_locked) is some(story) { @bank.add(story) }
 }
 
-// Rule 12 of NOTES.md, for a sitting's drills under the new rules.
+// If the first locked story has sounds that the child has never met, one of them is drilled.
 pub spec fn Shelf.drills_an_unmet_sound(self, drilled: [Sound], progress: Progress) -> Bool {
   story = @stories.get(@first_locked) else return true
   (every sound in story.sounds { progress.has_met(sound) })

@@ -144,7 +144,8 @@ fn Diary.entries(self, stories: [Story]) -> List<reading_record.Entry> {
   reading_record.parse(@record?.text else panic("it has a record"), stories.size)
 }
 
-// Rule 8 of NOTES.md. The next sitting is found by running the same learner for longer.
+// A learner's record gives their opening days and their next sitting, which is found by running the
+// same learner for longer.
 fn expect_record_to_replay(stories: [Story], plan: Plan, profile: Profile) {
   var next_day: Day = plan.days + 1
   while not profile.attends(next_day) { next_day += 1 }

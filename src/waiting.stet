@@ -4,8 +4,8 @@ part of progress
 // A sitting, whose drills are the first four due sounds and any others.
 pub data Visit { day: Day, other_drills: List<Sound>, tries: List<Try> }
 
-// Rule 6 of NOTES.md. `record` claims that a sound that's blamed for a first try is left waiting.
-// This plays any ten sittings from there, and returns whether one of them drills it.
+// A sound that's blamed for a first try is drilled within ten sittings. `record` claims that it's
+// left waiting. This plays any ten sittings from there, and returns whether one of them drills it.
 pub fn a_waiting_sound_is_drilled(take progress: Progress, sound: Sound, visits: [Visit]) -> Bool {
   require progress.is_waiting(sound), progress.skills.size <= 39
   require visits.size == 10 and visits[0].day > progress.today
@@ -62,7 +62,7 @@ fn apply(outcome: Outcome, edit known: Skill, day: Day) {
   }
 }
 
-// Rule 7 of NOTES.md: a try does the same to confidence and mastery, waiting or not.
+// A try does the same to confidence and mastery, waiting or not.
 pub fn waiting_changes_no_standing(edit one: Skill, edit other: Skill, outcome: Outcome, day: Day) {
   claim if (old one).has_standing_of(old other) { one.has_standing_of(other) }
 
