@@ -227,8 +227,8 @@ that mastery comes at 85% are only tested.
 - Generated records and stories read the same with any mix of line breaks, or of apostrophes.
 - The invented learners, the lesson plan, the word breakdown, refusing a damaged file of stories or a
   bad record, and the reports are tested by examples.
-- src/expected/ keeps whole reports, including the figures above. The owner gave all but learner.txt,
-  which is the program's own output.
+- src/expected/ keeps whole reports, including the figures above. The owner gave all but
+  learner_with_options.txt, which is the program's own output.
 - In the default run the blame is right for 58% of the mistakes that a sound caused, where a random
   pick would get 36%.
 

@@ -10,6 +10,31 @@ fn run(arguments: Str) -> u8 {
   main()
 }
 
+fn run_with_stories(arguments: Str, stories: Str) -> u8 {
+  Fs.files["stories.txt"] = copy stories.bytes
+  run("{arguments} --stories stories.txt")
+}
+
+const pat_tin_and_ship =
+  "# Pat\nPat sat. Tap, tap!\n# Tin\nIt is a tin. Pat sits in it.\n# Ship\nPat is in a ship.\n"
+
+fn run_child(record: [u8], options: Str = "", stories: Str = pat_tin_and_ship) -> u8 {
+  Fs.files["record.txt"] = copy record
+  run_with_stories("child record.txt {options}", stories)
+}
+
+// Whole outputs, each named for its command and what it shows. The owner gave all but
+// learner_with_options.txt, which is the program's own output, kept to show any change.
+const expected_outputs = embed "expected/"
+
+fn expected(file_name: Str) -> [u8] {
+  for (name, output) in expected_outputs {
+    if name == file_name { return output }
+  }
+
+  panic("expected/ has no such file")
+}
+
 test "sounds breaks each word down" {
   expect run("sounds Ship cake") == 0 and Stdout.out == "ship: sh i p\ncake: k ai k\n"
 }
@@ -25,15 +50,13 @@ test "sounds names the word that it can't break down" {
 }
 
 test "compare reads a file of stories, and counts the ones kept at the handover" {
-  Fs.files["mine"] = copy "# One\nPat sat.\n# Two\nIt is a tin.".bytes
-  expect run("compare --stories mine --days 5 --allow 9") == 0
+  expect run_with_stories("compare --days 5 --allow 9", "# One\nPat sat.\n# Two\nIt is a tin.") == 0
   expect Stdout.out.starts_with("2 stories over 5 days, switching after day 2.")
   expect Stdout.out.contains("Stories kept open at the handover: 12 of 12.")
 }
 
 test "compare says what's wrong with a file of stories" {
-  Fs.files["mine"] = copy "Pat sat.".bytes
-  expect run("compare --stories mine") == 1 and run("compare --stories lost") == 1
+  expect run_with_stories("compare", "Pat sat.") == 1 and run("compare --stories lost") == 1
   expect Log.lines == [
     "nextstory: line 1: a story has to start with # and its title",
     `nextstory: "lost": no such file or folder`,
@@ -78,55 +101,42 @@ test "the rules switch after the day that's asked for, or else halfway" {
 
 test "learner refuses an unknown name" { expect run("learner zed") == 2 and Stdout.out == "" }
 
-// The owner gave these. README.md quotes the first, so a change that's meant belongs there too.
-const expected_comparison: [u8] = embed "expected/compare.txt"
-const expected_cleo: [u8] = embed "expected/cleo.txt"
-const expected_dev: [u8] = embed "expected/dev.txt"
-const expected_eli: [u8] = embed "expected/eli.txt"
-const expected_sixteen_stories: [u8] = embed "expected/sixteen_stories.txt"
-const expected_long_story: [u8] = embed "expected/long_story.txt"
-
-// This is the program's own output, kept to show any change.
-const expected_learner: [u8] = embed "expected/learner.txt"
-
 test "the default comparison is the one that README.md quotes" {
-  expect run("compare") == 0 and Stdout.out == expected_comparison
+  expect run("compare") == 0 and Stdout.out == expected("compare_default.txt")
 }
 
 test "a learner's whole report" {
   expect run("learner ada --days 14 --switch-after 4 --allow 1 --seed 7") == 0
-  expect Stdout.out == expected_learner
+  expect Stdout.out == expected("learner_with_options.txt")
 }
 
 test "Cleo's g is drilled while it keeps being blamed" {
-  expect run("learner cleo") == 0 and Stdout.out == expected_cleo
+  expect run("learner cleo") == 0 and Stdout.out == expected("learner_cleo_default.txt")
 }
 
 const mud_and_chips =
   "# Mud\nA big red dog fell in the mud.\n# Chips\nSix ducks had fish and chips.\n"
 
 test "blamed sounds take turns when every story is open" {
-  Fs.files["mine"] = copy mud_and_chips.bytes
-  expect run("learner dev --stories mine --days 8 --switch-after 0 --allow 39") == 0
-  expect Stdout.out == expected_dev
+  expect run_with_stories("learner dev --days 8 --switch-after 0 --allow 39", mud_and_chips) == 0
+  expect Stdout.out == expected("learner_blamed_sounds_take_turns.txt")
 }
 
 test "a drill for a locked story ends a wait too" {
-  Fs.files["mine"] = copy mud_and_chips.bytes
-  expect run("learner eli --stories mine --days 20 --switch-after 4 --allow 6") == 0
-  expect Stdout.out == expected_eli
+  expect run_with_stories("learner eli --days 20 --switch-after 4 --allow 6", mud_and_chips) == 0
+  expect Stdout.out == expected("learner_story_drill_ends_wait.txt")
 }
 
 test "sixteen open stories are all kept at the handover" {
-  Fs.files["mine"] = List.filled_by(16, at => "# Pat {at + 1}\nPat sat.\n").join("").into_bytes()
-  expect run("learner cleo --stories mine --days 2 --switch-after 2") == 0
-  expect Stdout.out == expected_sixteen_stories
+  stories = List.filled_by(16, at => "# Pat {at + 1}\nPat sat.\n").join("")
+  expect run_with_stories("learner cleo --days 2 --switch-after 2", stories) == 0
+  expect Stdout.out == expected("learner_sixteen_stories_kept.txt")
 }
 
 test "the sounds of a long story's last words keep it locked" {
-  Fs.files["mine"] = copy "# Long\n{"Pat sat. ".repeat(20)}The king had fish.\n".bytes
-  expect run("learner ada --stories mine --days 0 --allow 4") == 0
-  expect Stdout.out == expected_long_story
+  stories = "# Long\n{"Pat sat. ".repeat(20)}The king had fish.\n"
+  expect run_with_stories("learner ada --days 0 --allow 4", stories) == 0
+  expect Stdout.out == expected("learner_long_story_locked.txt")
 }
 
 test "a course of no days has no mistakes to score" {
@@ -135,32 +145,13 @@ test "a course of no days has no mistakes to score" {
 }
 
 test "learner reads a file of stories, and says what's wrong with one" {
-  Fs.files["mine"] = copy "# One\nPat sat.".bytes
-  Fs.files["empty"] = []
-  Fs.files["bare"] = copy "# One".bytes
-  expect run("learner ada --stories empty") == 1 and run("learner ada --stories bare") == 1
+  expect run_with_stories("learner ada", "") == 1 and run_with_stories("learner ada", "# One") == 1
   expect Log.lines == ["nextstory: there are no stories", "nextstory: the story One has no words"]
-  expect run("learner ada --stories mine") == 0 and Stdout.out.contains("\n1 story over 60 days")
+  expect run_with_stories("learner ada", "# One\nPat sat.") == 0
+  expect Stdout.out.contains("\n1 story over 60 days")
 }
-
-// The owner gave these too.
-const expected_preview: [u8] = embed "expected/child_preview.txt"
-const expected_switched: [u8] = embed "expected/child_switched.txt"
-const expected_own_words: [u8] = embed "expected/child_own_words.txt"
-const expected_empty: [u8] = embed "expected/child_empty.txt"
-const expected_eli_record: [u8] = embed "expected/eli_record.txt"
-const expected_eli_advice: [u8] = embed "expected/child_eli.txt"
-
-const pat_tin_and_ship =
-  "# Pat\nPat sat. Tap, tap!\n# Tin\nIt is a tin. Pat sits in it.\n# Ship\nPat is in a ship.\n"
 
 const at_and_sat = "# At\nAt.\n# Sat\nPat sat.\n"
-
-fn run_child(record: [u8], options: Str = "", stories: Str = pat_tin_and_ship) -> u8 {
-  Fs.files["record.txt"] = copy record
-  Fs.files["mine"] = copy stories.bytes
-  run("child record.txt --stories mine {options}")
-}
 
 test "child previews the handover if the record has no switch" {
   record = """
@@ -172,7 +163,7 @@ test "child previews the handover if the record has no switch" {
     2 wrong tin
     """
 
-  expect run_child(record) == 0 and Stdout.out == expected_preview
+  expect run_child(record) == 0 and Stdout.out == expected("child_handover_preview.txt")
 }
 
 test "child follows the new rules after the switch" {
@@ -194,7 +185,8 @@ test "child follows the new rules after the switch" {
     4 right pat
     """
 
-  expect run_child(record, each("", "--on 5")) == 0 and Stdout.out == expected_switched
+  expect run_child(record, each("", "--on 5")) == 0
+    and Stdout.out == expected("child_after_switch.txt")
 }
 
 test "child drills a sound from outside the stories in the record's own words" {
@@ -208,17 +200,18 @@ test "child drills a sound from outside the stories in the record's own words" {
     2 wrong buzz
     """
 
-  expect run_child(record, "--on 9") == 0 and Stdout.out == expected_own_words
+  expect run_child(record, "--on 9") == 0
+    and Stdout.out == expected("child_drill_words_from_record.txt")
 }
 
 test "child starts an empty record on the built-in stories" {
   Fs.files["record.txt"] = []
-  expect run("child record.txt") == 0 and Stdout.out == expected_empty
+  expect run("child record.txt") == 0 and Stdout.out == expected("child_empty_record.txt")
 }
 
 test "child advises on Eli's record" {
-  expect run_child(expected_eli_record, stories: at_and_sat) == 0
-  expect Stdout.out == expected_eli_advice
+  expect run_child(expected("learner_record.txt"), stories: at_and_sat) == 0
+  expect Stdout.out == expected("child_from_learner_record.txt")
 }
 
 test "a story with nothing left to master, and a sitting with nothing to drill" {
@@ -261,9 +254,8 @@ test "child takes none of the invented learners' options" {
 }
 
 test "learner prints its record in place of the report" {
-  Fs.files["mine"] = copy at_and_sat.bytes
-  expect run("learner eli --record --stories mine --days 3 --switch-after 1") == 0
-  expect Stdout.out == expected_eli_record
+  expect run_with_stories("learner eli --record --days 3 --switch-after 1", at_and_sat) == 0
+  expect Stdout.out == expected("learner_record.txt")
 }
 
 test "a record has its switch on a day with no sitting" {
@@ -273,26 +265,17 @@ test "a record has its switch on a day with no sitting" {
 }
 
 test "a sitting with no drills has no drill line" {
-  Fs.files["mine"] = copy "# At\nAt.".bytes
-  expect run("learner ada --record --stories mine --days 1") == 0
+  expect run_with_stories("learner ada --record --days 1", "# At\nAt.") == 0
   expect Stdout.out == "0 switch\n1 story 1\n1 wrong at\n"
 }
 
 test "only learner prints a record" {
-  expect run("{each("compare", "child mine")} --record") == 2 and Stdout.out == ""
+  expect run("{each("compare", "child record.txt")} --record") == 2 and Stdout.out == ""
 }
-
-// The owner gave these too.
-const expected_allow_at_start: [u8] = embed "expected/allow_at_start.txt"
-const expected_allow_raised: [u8] = embed "expected/allow_raised.txt"
-const expected_allow_at_switch: [u8] = embed "expected/allow_at_switch.txt"
-const expected_allow_lowered: [u8] = embed "expected/allow_lowered.txt"
-const expected_allow_twice: [u8] = embed "expected/allow_twice.txt"
-const expected_allow_two_days: [u8] = embed "expected/allow_two_days.txt"
 
 test "an allow line on day 0 replaces --allow before any story opens" {
   expect run_child("0 allow 4\n1 story 1\n1 right Pat sat.\n", "--allow 7") == 0
-  expect Stdout.out == expected_allow_at_start
+  expect Stdout.out == expected("child_allow_on_day_0.txt")
 }
 
 test "a higher allowance opens a story on its day, under the new rules" {
@@ -306,27 +289,27 @@ test "a higher allowance opens a story on its day, under the new rules" {
     5 wrong tin
     """
 
-  expect run_child(record) == 0 and Stdout.out == expected_allow_raised
+  expect run_child(record) == 0 and Stdout.out == expected("child_allow_raised.txt")
 }
 
 test "an allow line counts before its day's handover, even if it follows the switch" {
   expect run_child("1 right pat pat pat pat pat\n2 switch\n2 allow 3\n") == 0
-  expect Stdout.out == expected_allow_at_switch
+  expect Stdout.out == expected("child_allow_on_switch_day.txt")
 }
 
 test "a lower allowance makes a locked story wait, under the old rules" {
   expect run_child("1 right pat pat pat pat pat\n1 allow 0\n2 right sat sat sat sat sat\n") == 0
-  expect Stdout.out == expected_allow_lowered
+  expect Stdout.out == expected("child_allow_lowered.txt")
 }
 
 test "an allowance that's replaced on the same day opens nothing" {
   expect run_child("1 story 1\n1 right Pat sat.\n3 allow 39\n3 allow 6\n", "--allow 4") == 0
-  expect Stdout.out == expected_allow_twice
+  expect Stdout.out == expected("child_allow_twice_in_a_day.txt")
 }
 
 test "an allowance holds until the next replaces it" {
   expect run_child("0 switch\n1 allow 3\n1 right pat tap at\n2 right pat tap at\n4 allow 4\n") == 0
-  expect Stdout.out == expected_allow_two_days
+  expect Stdout.out == expected("child_allow_until_replaced.txt")
 }
 
 test "child names a bad allow line" {
@@ -336,27 +319,18 @@ test "child names a bad allow line" {
     == ["nextstory: \"record.txt\": line {line}: expected one number of sounds, from 0 to 39"]
 }
 
-// The owner gave these too.
-const expected_unmet_first: [u8] = embed "expected/unmet_first.txt"
-const expected_unmet_after_switch: [u8] = embed "expected/unmet_after_switch.txt"
-
 const fish_and_chips = "# Fish & Chips\nThe fish had chips.\n"
 
 test "the next story's drills begin with the sounds that the child has never met" {
   expect run_child("0 switch\n1 wrong the fish\n1 right had\n", stories: fish_and_chips) == 0
-  expect Stdout.out == expected_unmet_first
+  expect Stdout.out == expected("child_unmet_sounds_first.txt")
 }
 
 test "a sound is met by a try under the old rules, but not by a drill line" {
   record = "1 wrong the fish\n1 right had\n1 wrong sip\n1 switch\n2 drill ch\n2 right wrong\n"
   expect run_child(record, stories: fish_and_chips) == 0
-  expect Stdout.out == expected_unmet_after_switch
+  expect Stdout.out == expected("child_unmet_sounds_after_switch.txt")
 }
-
-// The owner gave these too. README.md quotes the first.
-const expected_mia: [u8] = embed "expected/mia.txt"
-const expected_line_breaks: [u8] = embed "expected/line_breaks.txt"
-const expected_apostrophes: [u8] = embed "expected/apostrophes.txt"
 
 const pat_and_ship = "# Pat\nPat sat.\n# Ship\nPat is in a ship.\n"
 
@@ -365,14 +339,14 @@ const mia = "# Mia, from Monday 4 January\n1 right pat pat pat pat pat\n1 switch
 
 test "Mia's record is read the same with CR alone for its line ends" {
   expect run_child(mia.replace("\n", each("\n", "\r")), stories: pat_and_ship) == 0
-  expect Stdout.out == expected_mia
+  expect Stdout.out == expected("child_readme_example.txt")
 }
 
 test "any line break ends a title or a comment" {
   stories = "# Ship\rThe king had fish and chips.\nPat sat.\r# Tap\u{2028}Tap.\u{2029}"
     + "# Tin\u{b}A tin.\u{c}# Dog\u{85}A dog.\n"
   expect run_child("# Monday (am)\u{2028}1 right pat pat pat pat pat\r\n", stories: stories) == 0
-  expect Stdout.out == expected_line_breaks
+  expect Stdout.out == expected("child_line_breaks.txt")
 }
 
 test "a mistake on a right line is refused, with what to write instead" {
@@ -395,7 +369,8 @@ test "a remark in brackets is refused, with what to write instead" {
 
 test "a misread word with any apostrophe is one mistake" {
   record = mia + "3 wrong isn\u{2018}t\n3 right Pat\u{ff07}s Pat\u{2032}s\n"
-  expect run_child(record, stories: pat_and_ship) == 0 and Stdout.out == expected_apostrophes
+  expect run_child(record, stories: pat_and_ship) == 0
+    and Stdout.out == expected("child_apostrophes.txt")
 }
 
 table Apostrophe | text: Str {
