@@ -112,6 +112,13 @@ test "only a misread first try is blamed" {
   expect assessment.blamed == [Blame { sound: "igh", count: 2 }]
 }
 
+test "a repeat isn't blamed on any day, whenever the switch was" (one: Day, other: Day) {
+  day = max(max(one, other), 1)
+  switch_day = min(min(one, other), day - 1)
+  record = "{switch_day} switch\n{day} right a\n{day} wrong a I I\n{day} wrong I"
+  expect assess_text(record, next_day: day + 1).blamed == [Blame { sound: "igh", count: 1 }]
+}
+
 fn Assessment.words_for(self, sound: Str) -> List<Text>? {
   drill = try @next.drills.first_where(drill => drill.sound == sound)
   drill.words.map(word => word.text)

@@ -56,6 +56,11 @@ test "compare refuses impossible options" {
   expect run("compare {options}") == 2 and Stdout.out == ""
 }
 
+test "a switch that's past the last day is refused by its option's name" {
+  expect run("compare --days 3 --switch-after 4") == 2
+  expect Stdout.out == "" and Log.lines[0].contains("--switch-after")
+}
+
 test "learner refuses an unknown name" { expect run("learner zed") == 2 and Stdout.out == "" }
 
 test "only learner prints a record" {

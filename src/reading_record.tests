@@ -52,6 +52,13 @@ test "words are taken as in a story's text" {
     == tries_of("pats hat bright wrong", false)
 }
 
+test "a very long line keeps every word, in order" {
+  (kind, is_right) = each(("right", true), ("wrong", false))
+  words = "pat sat ".repeat(10_000) + "zip"
+  tries = parse("1 {kind} {words}", 1)[1].tries
+  expect tries.size == 20_001 and tries == tries_of(words, is_right)
+}
+
 test "the first and last days" {
   expect parse("0 switch\n2000000 story 1", 1)
     == [Entry { day: 0, has_switch: true }, Entry { day: 2_000_000, stories_read: [0] }]

@@ -51,6 +51,25 @@ test "child advises on Eli's record" {
   expect Stdout.out == expected("child_from_learner_record.txt")
 }
 
+test "every word of a long line counts" {
+  expect run_child("1 right {"Pat sat. Tap, tap! ".repeat(5)}It is a tin. Pat sits in it.\n") == 0
+  expect Stdout.out == expected("child_long_line.txt")
+}
+
+test "a repeated mistake isn't blamed, however late its day" {
+  record = """
+    0 switch
+    41 wrong ship ship ship
+    41 right pat
+    41 wrong pat
+    365 wrong tin
+    365 wrong Tin!
+    365 wrong ship
+    """
+
+  expect run_child(record) == 0 and Stdout.out == expected("child_repeats_not_blamed.txt")
+}
+
 // The next sitting
 
 test "child drills a sound from outside the stories in the record's own words" {
@@ -79,6 +98,23 @@ test "a sound is met by a try under the old rules, but not by a drill line" {
   record = "1 wrong the fish\n1 right had\n1 wrong sip\n1 switch\n2 drill ch\n2 right wrong\n"
   expect run_child(record, stories: fish_and_chips) == 0
   expect Stdout.out == expected("child_unmet_sounds_after_switch.txt")
+}
+
+test "stories open out of order, and the drills work toward the first locked one" {
+  stories = "# Pat\nPat sat in a pit.\n# Dad\nDad is mad.\n# Tin\nA tin.\n# Nit\nIt is a nit.\n"
+  record = """
+    1 story 3
+    1 story 1
+    2 right tin tin tin tin tin
+    2 switch
+    3 wrong nap
+    3 wrong dad
+    4 drill a
+    4 drill d
+    """
+
+  expect run_child(record, stories: stories) == 0
+  expect Stdout.out == expected("child_stories_open_out_of_order.txt")
 }
 
 test "a story with nothing left to master, and a sitting with nothing to drill" {
@@ -152,6 +188,11 @@ test "child names a line that isn't UTF-8, unless it's a comment" {
   expect run_child(concat(["# Zo", e_acute, "\n1 right caf", e_acute])) == 1 and Stdout.out == ""
   expect Log.lines
     == ["nextstory: \"record.txt\": line 2: \"caf\u{fffd}\" can't be broken into the listed sounds"]
+}
+
+test "child names a second switch" {
+  expect run_child("0 switch\n1 right pat\n\n2 switch\n3 drill c\n") == 1 and Stdout.out == ""
+  expect Log.lines == [`nextstory: "record.txt": line 4: there can be only one switch`]
 }
 
 test "child names a bad allow line" {

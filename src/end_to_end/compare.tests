@@ -25,3 +25,8 @@ test "compare says what's wrong with a file of stories" {
     `nextstory: "lost": no such file or folder`,
   ]
 }
+
+test "compare names the line of a title that has run into a story" {
+  expect run_with_stories("compare", "\u{feff}# Pat\nPat sat.\n\nTap. # Ship\nA ship.\n") == 1
+  expect Stdout.out == "" and Log.lines == ["nextstory: line 4: a # title needs a line of its own"]
+}

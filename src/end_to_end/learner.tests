@@ -88,6 +88,12 @@ test "a record has its switch on a day with no sitting" {
   expect run("learner fay --record {options}") == 0 and Stdout.out.ends_with(ending)
 }
 
+test "a record skips the days of an absence, apart from the switch" {
+  arguments = "learner fay --record --days 36 --switch-after 25 --allow 0"
+  expect run_with_stories(arguments, "# A\nA.\n") == 0
+  expect Stdout.out == expected("learner_record_with_absence.txt")
+}
+
 test "a sitting with no drills has no drill line" {
   expect run_with_stories("learner ada --record --days 1", "# At\nAt.") == 0
   expect Stdout.out == "0 switch\n1 story 1\n1 wrong at\n"
