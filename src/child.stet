@@ -26,18 +26,16 @@ pub data Assessment {
 }
 
 type Child {
-  stories: [Story],
   allowance: Size,
   tutor: Tutor,
   shelf: Shelf,
   words_tried: WordBank = WordBank.new(),
-  opened_on: Map<Int, Day> = Map(),  // by the story's position
   blames: Map<Sound, Int> = Map(),
   switch: Switch? = none,
 }
   // Nothing locks a story again, or changes the day that it opened.
   claim every method {
-    every position, day in old @opened_on { @opened_on.get(position) == day }
+    every position, day in old @shelf.opened_on { @shelf.opened_on.get(position) == day }
   }
 
 // The latest allowance that these days give, if they give any.
@@ -61,7 +59,7 @@ pub fn assess(
   claim before Child.pass_day(child, entry) {
     entries.get(Child.pass_day.calls.size) == entry
       and child.allowance == allowance_after(entries[..Child.pass_day.calls.size], allowance)
-      and child.stories == stories
+      and child.shelf.stories == stories
   }
 
   // What's left to go counts by the latest allowance.
@@ -77,7 +75,7 @@ pub fn assess(
   claim never uses Progress.start_drills except [Child.pass_day]
 
   tutor = Tutor.start_old_rules(stories, allowance)
-  var child = Child { stories, allowance, tutor, shelf: Shelf.new(stories) }
+  var child = Child { allowance, tutor, shelf: Shelf.new(stories) }
   for entry in entries { child.pass_day(entry) }
   if child.switch is none {
     child.hand_over(reading_record.last_day(entries), is_preview: true)
@@ -89,9 +87,10 @@ pub fn assess(
 // The new rules have offered the stories by the allowance, and just those have been given a day.
 spec fn Child.has_offered(self, open_before: Set<Int>, dated_before: Map<Int, Day>) -> Bool {
   @tutor is :new_rules(rules)
-    and rules.has_offered(open_before, @stories, @allowance)
+    and rules.has_offered(open_before, @shelf.stories, @allowance)
     and every position: Int {
-      @opened_on.has(position) == (dated_before.has(position) or rules.open_stories.has(position))
+      @shelf.opened_on.has(position)
+        == (dated_before.has(position) or rules.open_stories.has(position))
     }
 }
 
@@ -120,9 +119,13 @@ fn Child.pass_day(edit self, entry: Entry) {
   claim before Child.hand_over { Tutor.offer_stories returned _ }
 
   // A story opens by what's mastered at the end of the day.
-  claim if old @tutor is :new_rules(before) { @has_offered(before.open_stories, old @opened_on) }
+  claim if old @tutor is :new_rules(before) {
+    @has_offered(before.open_stories, old @shelf.opened_on)
+  }
 
-  claim every position, day in @opened_on { (old @opened_on).has(position) or day == entry.day }
+  claim every position, day in @shelf.opened_on {
+    (old @shelf.opened_on).has(position) or day == entry.day
+  }
 
   @tutor.start_drills(entry.drills, entry.day)
   for attempt in entry.tries {
@@ -133,7 +136,7 @@ fn Child.pass_day(edit self, entry: Entry) {
 
   for position in entry.stories_read { @shelf.mark_read(position, entry.day) }
   if entry.allowance is some(allowance) { @set_allowance(allowance) }
-  @offer_stories(entry.day)
+  @shelf.open_earned(edit @tutor, @allowance, entry.day)
   if entry.has_switch { @hand_over(entry.day, is_preview: false) }
 }
 
@@ -157,43 +160,14 @@ fn Child.set_allowance(edit self, allowance: Size) {
   @tutor.set_allowance(allowance)
 }
 
-fn Child.offer_stories(edit self, day: Day) {
-  claim match old @tutor {
-    :old_rules(_) => @tutor is :old_rules(_)
-    :new_rules(before) => @has_offered(before.open_stories, old @opened_on)
-  }
-
-  // Whichever stories the allowance opens, the child's progress is as it was.
-  claim if old @tutor is :new_rules(before) {
-    @tutor is :new_rules(after) and identical(after.progress, before.progress)
-  }
-
-  // Just the stories that the tutor offers are opened.
-  claim last Tutor.offer_stories returned open and every position: Int {
-    @opened_on.get(position)
-      == if (old @opened_on).has(position) or not open.has(position) {
-        (old @opened_on).get(position)
-      } else {
-        day
-      }
-  }
-
-  open = @tutor.offer_stories(@stories, @allowance)
-  newly_open = open.difference(@open_stories())
-  for position in newly_open { @opened_on[position] = day }
-  @shelf.reach(newly_open, open)
-}
-
-fn Child.open_stories(self) -> Set<Int> { Set.of(@opened_on.keys()) }
-
 // This opens no story. If a preview did, adding a day to the record could lock it again.
 fn Child.hand_over(edit self, day: Day, is_preview: Bool) {
-  claim identical(@opened_on, old @opened_on)
+  claim identical(@shelf.opened_on, old @shelf.opened_on)
   claim @tutor is :new_rules(rules)
     and if old @tutor is :new_rules(before) { identical(rules, before) }
 
   mastered_before = @tutor.advice(day).mastered
-  open_before = @open_stories()
+  open_before = @shelf.open_stories()
   @tutor.hand_over(open_before, day)
   :new_rules(rules) = @tutor else panic("the handover starts the new rules")
   handover = Handover { open_before, open_after: rules.open_stories }
@@ -202,11 +176,11 @@ fn Child.hand_over(edit self, day: Day, is_preview: Bool) {
 
 fn Child.assessment(self, next_day: PlannedDay) -> Assessment {
   // Every story is listed, and is open since just the day that it opened.
-  claim result.stories.size == @stories.size
+  claim result.stories.size == @shelf.stories.size
   claim every position, status in result.stories {
     match status.access {
-      :open(day) => @opened_on.get(position) == day
-      :locked(_) => not @opened_on.has(position)
+      :open(day) => @shelf.opened_on.get(position) == day
+      :locked(_) => not @shelf.opened_on.has(position)
     }
   }
 
@@ -221,8 +195,8 @@ fn Child.assessment(self, next_day: PlannedDay) -> Assessment {
 
   // The teacher is never told to read a locked story, or to read none if one is open.
   claim match result.next.story {
-    some(position) => @opened_on.has(position)
-    none => @opened_on.is_empty()
+    some(position) => @shelf.opened_on.has(position)
+    none => @shelf.opened_on.is_empty()
   }
 
   // The drills begin with the four that are longest overdue, so a waiting sound's turn comes.
@@ -248,7 +222,7 @@ fn Child.assessment(self, next_day: PlannedDay) -> Assessment {
     blamed: met
       .filter_map(sound => Blame { sound, count: try @blames.get(sound) })
       .sorted_by(blame => -blame.count),
-    stories: List.filled_by(@stories.size, position => @status_of(position, progress)),
+    stories: List.filled_by(@shelf.stories.size, position => @status_of(position, progress)),
     next: @next_sitting(next_day),
   }
 }
@@ -257,23 +231,25 @@ fn Child.next_sitting(self, day: PlannedDay) -> NextSitting {
   NextSitting {
     day,
     drills: @shelf.drills_with(@words_tried, @tutor.advice(day), day),
-    story: @shelf.story_to_read(@open_stories()),
+    story: @shelf.story_to_read(),
   }
 }
 
 fn Child.status_of(self, position: Int, progress: Progress) -> StoryStatus {
   claim every sound: Sound {
     result.unmastered.has(sound)
-      == (@stories[position].sounds.has(sound) and not progress.is_mastered(sound))
+      == (@shelf.stories[position].sounds.has(sound) and not progress.is_mastered(sound))
   }
 
   // Mastering that many more would bring it just within the allowance.
   claim if result.access is :locked(to_go) {
-    @stories[position].sounds.count(sound => not progress.is_mastered(sound)) - to_go == @allowance
+    @shelf.stories[position].sounds.count(sound => not progress.is_mastered(sound)) - to_go
+      == @allowance
   }
 
-  unmastered = @stories[position].sounds.keys().filter(sound => not progress.is_mastered(sound))
-  access: Access = match @opened_on.get(position) {
+  unmastered =
+    @shelf.stories[position].sounds.keys().filter(sound => not progress.is_mastered(sound))
+  access: Access = match @shelf.opened_on.get(position) {
     some(day) => :open(day)
     none => :locked(unmastered.size - @allowance)
   }

@@ -27,7 +27,7 @@ pub fn run(stories: [Story], plan: Plan, profile: Profile, track: Track) -> Diar
     child.open_ready(stories, plan.allowance, day)
     if track is :switched and day == plan.switch_day {
       child.new_rules = PlainNewRules.take_over(child.old_rules.sounds(), day)
-      open = child.diary.open_stories
+      open = Set.of(child.diary.openings.keys())
       child.diary.handover = Handover { open_before: open, open_after: open }
     }
 
@@ -48,7 +48,7 @@ fn Child.open_ready(edit self, stories: [Story], allowance: Int, day: Day) {
   known = stories.flat_map(story => story.sounds.keys()).filter(sound => @learner.knows(sound))
   really_ready = samples.ready(stories, known, allowance)
   for position in samples.ready(stories, @advice(day).mastered.keys(), allowance) {
-    if @diary.open_stories.add(position) {
+    if not @diary.openings.has(position) {
       @diary.openings[position] = Opening { day, is_too_early: not really_ready.has(position) }
     }
   }
@@ -83,7 +83,7 @@ fn Child.sit(edit self, stories: [Story], day: Day) {
     }
   }
 
-  sitting.story = @diary.open_stories.keys().sorted().min_by(position => {
+  sitting.story = @diary.openings.keys().sorted().min_by(position => {
     @diary.sittings.find_last_where(earlier => earlier.story == position) else -1
   })
 

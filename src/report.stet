@@ -26,7 +26,7 @@ fn figures(diary: Diary, switch_day: Int) -> List<Text> {
   mistakes = diary.sittings.sum(sitting => sitting.mistakes.size)
   [
     "{diary.openings.count((_, opening) => opening.day <= switch_day)}",
-    "{diary.open_stories.size}",
+    "{diary.openings.size}",
     "{diary.openings.count((_, opening) => opening.is_too_early)}",
     "{drills}",
     percent(F64(needed), drills),

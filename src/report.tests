@@ -13,7 +13,6 @@ test "a diary's figures" {
       Sitting { day: 2, words_read: 4 },
     ],
     openings: Map.of([0, 1, 2], at => (at, Opening { day: at + 1, is_too_early: at == 0 })),
-    open_stories: Set.of([0, 1, 2]),
   }
 
   expect figures(diary, 2) == ["2", "3", "1", "3", "67%", "10%"]

@@ -35,13 +35,11 @@ pub data Opening { day: Day, is_too_early: Bool }
 pub data Diary {
   sittings: List<Sitting> = [],
   openings: Map<Int, Opening> = Map(),  // by the story's position
-  open_stories: Set<Int> = Set(),
   handover: Handover? = none,
   record: Writer? = none,  // only if it's asked for, since it has a line for every try
 }
 
 type Trial {
-  stories: [Story],
   plan: Plan,
   profile: Profile,
   learner: Learner,
@@ -79,7 +77,7 @@ pub fn run(
 
   // Every story that the old tutor hands over is still open at the end of the course.
   claim every Streaks.export returned record {
-    every position in record.open_stories { result.open_stories.has(position) }
+    every position in record.open_stories { result.openings.has(position) }
   }
 
   tutor: Tutor = match track {
@@ -88,7 +86,6 @@ pub fn run(
   }
 
   var trial = Trial {
-    stories,
     plan,
     profile,
     learner: Learner.new(profile, plan.seed),
@@ -109,13 +106,15 @@ pub fn run(
 // The new rules have offered this trial's stories by its plan, and the diary shows their answer.
 spec fn Trial.has_offered(self, open_before: Set<Int>) -> Bool {
   @tutor is :new_rules(rules)
-    and rules.has_offered(open_before, @stories, @plan.allowance)
-    and @diary.open_stories == rules.open_stories
+    and rules.has_offered(open_before, @shelf.stories, @plan.allowance)
+    and every position: Int {
+      @diary.openings.has(position) == rules.open_stories.has(position)
+    }
 }
 
 spec fn Trial.keeps_open(self, record: Record) -> Bool {
   @tutor is :new_rules(rules) and every position in record.open_stories {
-    rules.open_stories.has(position) and @diary.open_stories.has(position)
+    rules.open_stories.has(position) and @diary.openings.has(position)
   }
 }
 
@@ -135,13 +134,13 @@ fn Trial.pass_day(edit self, day: Day, track: Track) {
   }
 
   if day > 0 and @profile.attends(day) { @sit(day) }
-  @offer_stories(day)
+  @open_earned(day)
   prove if old @tutor is :new_rules(before) { @has_offered(before.open_stories) }
   if track is :switched and day == @plan.switch_day { @hand_over(day) }
   @learner.sleep()
   prove if old @tutor is :new_rules(before) {
     @tutor is :new_rules(after) and every position in before.open_stories {
-      after.open_stories.has(position) and @diary.open_stories.has(position)
+      after.open_stories.has(position) and @diary.openings.has(position)
     }
   }
 }
@@ -152,7 +151,7 @@ fn Trial.sit(edit self, day: Day) {
 
   // The child is never given a locked story to read.
   claim @diary.sittings.last() is some(latest)
-    and if latest.story is some(position) { @diary.open_stories.has(position) }
+    and if latest.story is some(position) { @diary.openings.has(position) }
 
   // The tutor is told of just the sounds that the child is drilled in, before any word is read.
   claim Tutor.start_drills.calls.size == 1
@@ -192,11 +191,11 @@ fn Trial.sit(edit self, day: Day) {
     @read_each(drill.words, @profile.tries, edit sitting)
   }
 
-  if @shelf.story_to_read(@diary.open_stories) is some(position) {
+  if @shelf.story_to_read() is some(position) {
     sitting.story = position
     @shelf.mark_read(position, day)
     if edit @diary.record is some(writer) { writer.add_story(position, day) }
-    @read_each(@stories[position].words, 1, edit sitting)
+    @read_each(@shelf.stories[position].words, 1, edit sitting)
   }
 
   @diary.sittings.push(sitting)
@@ -237,21 +236,18 @@ fn Trial.read(edit self, word: Word, edit sitting: Sitting) {
   if edit @diary.record is some(writer) { writer.add_try(word, reading is :right, sitting.day) }
 }
 
-fn Trial.offer_stories(edit self, day: Day) {
+// The diary adds what only the simulation can know, which is whether each opened too early.
+fn Trial.open_earned(edit self, day: Day) {
   claim match old @tutor {
     :old_rules(_) => @tutor is :old_rules(_)
     :new_rules(before) => @has_offered(before.open_stories)
   }
 
-  open = @tutor.offer_stories(@stories, @plan.allowance)
-  newly_open = open.difference(@diary.open_stories)
+  newly_open = @shelf.open_earned(edit @tutor, @plan.allowance, day)
   for position in newly_open {
-    unknown = @stories[position].sounds.count(sound => not @learner.knows(sound))
+    unknown = @shelf.stories[position].sounds.count(sound => not @learner.knows(sound))
     @diary.openings[position] = Opening { day, is_too_early: unknown > @plan.allowance }
   }
-
-  @shelf.reach(newly_open, open)
-  @diary.open_stories = open
 }
 
 fn Trial.hand_over(edit self, day: Day) {
@@ -260,16 +256,18 @@ fn Trial.hand_over(edit self, day: Day) {
   claim every Streaks.export returned record { @keeps_open(record) }
 
   // Every story that the child had open is still open, whatever Python exports.
-  claim if old @tutor is :old_rules(_) { @diary.open_stories.has_all(old @diary.open_stories) }
+  claim if old @tutor is :old_rules(_) {
+    @shelf.open_stories().has_all((old @shelf).open_stories())
+  }
 
   // For a child who's already under the new rules, it opens and locks nothing.
   claim every open: Set<Int> {
     if (old self).has_offered(open) { @has_offered(open) }
   }
 
-  open_before = @diary.open_stories
+  open_before = @shelf.open_stories()
   @tutor.hand_over(open_before, day)
-  @offer_stories(day)
-  @diary.handover = Handover { open_before, open_after: @diary.open_stories }
+  @open_earned(day)
+  @diary.handover = Handover { open_before, open_after: @shelf.open_stories() }
   if edit @diary.record is some(writer) { writer.add_switch(day) }
 }

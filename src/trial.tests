@@ -20,9 +20,9 @@ test "whenever the switch comes, it changes nothing before it and locks nothing"
   before = run(stories, Plan { days: switch_day, switch_day, allowance, seed }, profile, :old_rules)
   after = run(stories, Plan { days: 30, switch_day, allowance, seed }, profile, :switched)
   expect after.sittings[..before.sittings.size] == before.sittings
-  expect after.handover
-    == Handover { open_before: before.open_stories, open_after: before.open_stories }
-  expect after.open_stories.has_all(before.open_stories)
+  earned = Set.of(before.openings.keys())
+  expect after.handover == Handover { open_before: earned, open_after: earned }
+  expect earned.all(position => after.openings.has(position))
 
   // From then on, every mistake is put down to a sound.
   for sitting in after.sittings {
@@ -85,7 +85,7 @@ test "nobody gets stuck under the new rules, even with no allowance" {
   days = if profile is :fay { 600 } else { 360 }  // That's about 360 sittings for everyone.
   plan = Plan { days, switch_day: 20, allowance: 0, seed: 1 }
   diary = run(course.built_in(), plan, profile, each(Track.switched, Track.new_rules))
-  expect diary.open_stories.size == 14
+  expect diary.openings.size == 14
 }
 
 fn usual_run(profile: Profile, track: Track, seed: Int) -> Diary {
