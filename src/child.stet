@@ -160,17 +160,13 @@ fn Child.set_allowance(edit self, allowance: Size) {
   @tutor.set_allowance(allowance)
 }
 
-// This opens no story. If a preview did, adding a day to the record could lock it again.
 fn Child.hand_over(edit self, day: Day, is_preview: Bool) {
   claim identical(@shelf.opened_on, old @shelf.opened_on)
   claim @tutor is :new_rules(rules)
     and if old @tutor is :new_rules(before) { identical(rules, before) }
 
   mastered_before = @tutor.advice(day).mastered
-  open_before = @shelf.open_stories()
-  @tutor.hand_over(open_before, day)
-  :new_rules(rules) = @tutor else panic("the handover starts the new rules")
-  handover = Handover { open_before, open_after: rules.open_stories }
+  handover = @tutor.hand_over(@shelf.open_stories(), day)
   @switch = Switch { day, is_preview, handover, mastered_before }
 }
 

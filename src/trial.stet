@@ -47,6 +47,15 @@ type Trial {
   shelf: Shelf,
   diary: Diary,
 }
+  // The diary shows just the shelf's open stories, and so do the new rules once they're in force.
+  claim every position: Int {
+    @diary.openings.has(position) == @shelf.opened_on.has(position)
+  }
+  claim if @tutor is :new_rules(rules) {
+    every position: Int {
+      rules.open_stories.has(position) == @shelf.opened_on.has(position)
+    }
+  }
 
 // Every track has the same seed, so the old and the switched are identical until the switch.
 pub fn run(
@@ -251,23 +260,17 @@ fn Trial.open_earned(edit self, day: Day) {
 }
 
 fn Trial.hand_over(edit self, day: Day) {
-  claim @tutor is :new_rules(_)
-  claim every Streaks.export returned record { @has_offered(Set.of(record.open_stories)) }
-  claim every Streaks.export returned record { @keeps_open(record) }
+  claim @tutor is :new_rules(rules)
+    and if old @tutor is :new_rules(before) { identical(rules, before) }
 
-  // Every story that the child had open is still open, whatever Python exports.
-  claim if old @tutor is :old_rules(_) {
-    @shelf.open_stories().has_all((old @shelf).open_stories())
+  // It opens and locks nothing, and the open stories are just those that Python exports.
+  claim identical(@diary.openings, old @diary.openings)
+  claim every Streaks.export returned record {
+    every position: Int {
+      @diary.openings.has(position) == record.open_stories.has(position)
+    }
   }
 
-  // For a child who's already under the new rules, it opens and locks nothing.
-  claim every open: Set<Int> {
-    if (old self).has_offered(open) { @has_offered(open) }
-  }
-
-  open_before = @shelf.open_stories()
-  @tutor.hand_over(open_before, day)
-  @open_earned(day)
-  @diary.handover = Handover { open_before, open_after: @shelf.open_stories() }
+  @diary.handover = @tutor.hand_over(@shelf.open_stories(), day)
   if edit @diary.record is some(writer) { writer.add_switch(day) }
 }

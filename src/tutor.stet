@@ -92,7 +92,9 @@ pub fn Tutor.offer_stories(edit self, stories: [Story], allowance: Size) -> Set<
   }
 }
 
-pub fn Tutor.hand_over(edit self, open_before: Set<Int>, day: Day) {
+// Starts the new rules, after the old ones have offered that day's stories. It opens no story: if
+// a preview of the handover did, adding a day to the child's record could lock that story again.
+pub fn Tutor.hand_over(edit self, open_before: Set<Int>, day: Day) -> Handover {
   // The new rules start from just what Python exported.
   claim if old self is :old_rules(_) {
     self is :new_rules(rules)
@@ -100,16 +102,27 @@ pub fn Tutor.hand_over(edit self, open_before: Set<Int>, day: Day) {
       and identical(rules, NewTutor.take_over(record, day))
   }
 
+  // The same stories are open, whatever Python exports, and a second handover changes nothing.
+  claim self is :new_rules(rules) and match old self {
+    :old_rules(_) => rules.open_stories == open_before
+    :new_rules(before) => identical(rules, before)
+  }
+
   if edit self is :old_rules(streaks) {
     record = streaks.export()
 
     // No proof can see into Python, and no test can try a course of every size.
-    if not Set.of(record.open_stories).has_all(open_before) {
+    exported = Set.of(record.open_stories)
+    if not exported.has_all(open_before) {
       panic("the old tutor's export leaves out an open story")
     }
 
+    if not open_before.has_all(exported) { panic("the old tutor's export has a locked story") }
     self = :new_rules(NewTutor.take_over(record, day))
   }
+
+  :new_rules(rules) = self else panic("the handover starts the new rules")
+  Handover { open_before, open_after: rules.open_stories }
 }
 
 pub data Handover { open_before: Set<Int>, open_after: Set<Int> }
