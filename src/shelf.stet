@@ -52,12 +52,10 @@ pub fn Shelf.open_earned(
 
   offered = tutor.offer_stories(@stories, allowance)
   newly_open = offered.filter(position => not @opened_on.has(position))
+  for position in newly_open { @opened_on[position] = day }
 
   // The order in which stories reach the bank decides a drill's words.
-  for position in newly_open {
-    @opened_on[position] = day
-    @bank.add(@stories[position])
-  }
+  for position in newly_open { @bank.add(@stories[position]) }
 
   while @opened_on.has(@first_locked) { @first_locked += 1 }
   if @stories.get(@first_locked) is some(story) { @bank.add(story) }

@@ -80,7 +80,7 @@ pub fn Tutor.offer_stories(edit self, stories: [Story], allowance: Size) -> Set<
     :new_rules(before) => self is :new_rules(after)
       and after.has_offered(before.open_stories, stories, allowance)
       and identical(after.progress, before.progress)
-      and result == after.open_stories
+      and identical(result, after.open_stories)
   }
 
   match edit self {
