@@ -100,11 +100,11 @@ fn Child.pass_day(edit self, entry: Entry) {
   // The day's drills count before its first word, and then each try is heard once, in order.
   claim Tutor.start_drills.calls.size == 1
   claim before Tutor.start_drills(_, sounds, day) { sounds == entry.drills and day == entry.day }
-  claim Tutor.record.calls.size == entry.tries.size
-  claim before Tutor.record(_, word, is_right, day) {
+  claim Tutor.hear.calls.size == entry.tries.size
+  claim before Tutor.hear(_, word, is_right, day) {
     Tutor.start_drills called
       and day == entry.day
-      and entry.tries.get(Tutor.record.calls.size) == Try { word, is_right }
+      and entry.tries.get(Tutor.hear.calls.size) == Try { word, is_right }
   }
 
   // The day's allowance is in force, in Python too, before any of its stories open.
@@ -147,7 +147,7 @@ fn Child.hear(edit self, attempt: Try, day: Day) {
     @blames.increment(rules.progress.likely_cause(attempt.word))
   }
 
-  @tutor.record(attempt.word, attempt.is_right, day)
+  @tutor.hear(attempt.word, attempt.is_right, day)
   @words_tried.add_word(attempt.word)
 }
 

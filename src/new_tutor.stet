@@ -1,6 +1,6 @@
 // Decides which stories are open to a child under the new rules.
 import ./course { Story }
-import ./old_tutor { Day, Record, Sound, Word }
+import ./old_tutor { Day, Export, Sound, Word }
 import ./progress { Progress }
 
 pub type NewTutor {
@@ -19,19 +19,19 @@ pub fn NewTutor.new() -> NewTutor {
 }
 
 // The handover, after the sitting on `day`.
-pub fn NewTutor.take_over(record: Record, day: Day) -> NewTutor {
+pub fn NewTutor.take_over(export: Export, day: Day) -> NewTutor {
   // The same stories are open, whatever the new rules make of their sounds.
   claim every position: Int {
-    result.open_stories.has(position) == record.open_stories.has(position)
+    result.open_stories.has(position) == export.open_stories.has(position)
   }
 
   // No streak is taken for mastery.
   claim every sound: Sound { not result.progress.is_mastered(sound) }
-  claim identical(result.progress, Progress.carried_over(record, day))
+  claim identical(result.progress, Progress.carried_over(export, day))
 
   NewTutor {
-    progress: Progress.carried_over(record, day),
-    open_stories: Set.of(record.open_stories),
+    progress: Progress.carried_over(export, day),
+    open_stories: Set.of(export.open_stories),
   }
 }
 
@@ -42,11 +42,11 @@ pub fn NewTutor.start_drills(edit self, sounds: [Sound], day: Day) {
   @progress.start_drills(sounds, day)
 }
 
-pub fn NewTutor.record(edit self, word: Word, is_right: Bool, day: Day) {
+pub fn NewTutor.hear(edit self, word: Word, is_right: Bool, day: Day) {
   claim @open_stories == old @open_stories
   claim identical(@progress, (old @progress).after_try(word, is_right, day))
 
-  @progress.record(word, is_right, day)
+  @progress.hear(word, is_right, day)
 }
 
 // The open stories are exactly those that were open before, and those with no more unmastered

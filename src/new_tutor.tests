@@ -5,7 +5,7 @@ fn stories() -> List<Story> {
 }
 
 fn NewTutor.read_all(edit self, text: Str, is_right: Bool, day: Day) {
-  for word in OldTutor.break_into_words(text) { @record(word, is_right, day) }
+  for word in OldTutor.break_into_words(text) { @hear(word, is_right, day) }
 }
 
 test "the allowance counts different sounds, not how often they appear" {
@@ -28,7 +28,7 @@ test "a story stays open after its sounds are forgotten" {
 // This child earned the first story from the real old tutor by repeating one word on day 1.
 fn handed_over() -> NewTutor {
   var streaks = Streaks.start(stories().map(story => story.sounds.keys()), 0)
-  for _ in 0..20 { streaks.record("pats", true, 1) }
+  for _ in 0..20 { streaks.hear("pats", true, 1) }
   NewTutor.take_over(streaks.export(), 1)
 }
 

@@ -3,7 +3,7 @@
 from datetime import date, timedelta
 
 import tutor
-from stet import Record, SoundRecord, Unreadable, Word
+from stet import Export, ExportedSound, Unreadable, Word
 
 # The tutor keeps calendar dates, and the command counts days from this one.
 DAY_ZERO = date(2027, 1, 3)
@@ -31,7 +31,7 @@ class Streaks:
     def set_allowance(self, allowance):
         self.progress.allowance = allowance
 
-    def record(self, word, is_right, day):
+    def hear(self, word, is_right, day):
         self.progress.record(word, is_right, DAY_ZERO + timedelta(day))
 
     def met_sounds(self):
@@ -48,7 +48,7 @@ class Streaks:
 
     def export(self):
         sounds = [
-            SoundRecord(sound, streak, (self.progress.review_dates[sound] - DAY_ZERO).days)
+            ExportedSound(sound, streak, (self.progress.review_dates[sound] - DAY_ZERO).days)
             for sound, streak in self.progress.streaks.items()
         ]
-        return Record(sounds, self.open_stories())
+        return Export(sounds, self.open_stories())

@@ -21,10 +21,10 @@ pub Unreadable is Shown {
 // One child's tutor.Progress.
 pub foreign type Streaks
 
-pub data SoundRecord { sound: Sound, streak: Size, review_day: Size }
+pub data ExportedSound { sound: Sound, streak: Size, review_day: Size }
 
 // All that the old tutor knows about a child. A story is identified by its position in the course.
-pub data Record { sounds: List<SoundRecord>, open_stories: List<Int> }
+pub data Export { sounds: List<ExportedSound>, open_stories: List<Int> }
 
 pub port OldTutor {
   listed_sounds() readonly -> List<Sound>
@@ -32,12 +32,12 @@ pub port OldTutor {
 
   Streaks.start(story_sounds: [List<Sound>], allowance: Size) -> Streaks
   Streaks.set_allowance(edit self, allowance: Size)
-  Streaks.record(edit self, word: Str, is_right: Bool, day: Day)
+  Streaks.hear(edit self, word: Str, is_right: Bool, day: Day)
   Streaks.met_sounds(self) readonly -> List<Sound>
   Streaks.mastered_sounds(self) readonly -> List<Sound>
   Streaks.due_sounds(self, day: PlannedDay) readonly -> List<Sound>
 
   // These two first unlock any story that has been earned.
   Streaks.open_stories(edit self) -> List<Int>
-  Streaks.export(edit self) -> Record
+  Streaks.export(edit self) -> Export
 }

@@ -71,7 +71,7 @@ test "any run of letters is one word, made of listed sounds" (first: Letter, res
 
 fn after_repeating(word: Str, times: Size) -> Streaks {
   var streaks = Streaks.start([["s", "a", "t", "p"], ["sh", "i", "p"]], 1)
-  for _ in 0..times { streaks.record(word, true, 1) }
+  for _ in 0..times { streaks.hear(word, true, 1) }
   streaks
 }
 
@@ -84,7 +84,7 @@ test "five in a row masters a sound, even with one word in one sitting" {
 test "a mistake ends the streak of every sound in the word, but locks no story" {
   var streaks = after_repeating("sat", 5)
   expect streaks.open_stories() == [0]
-  streaks.record("at", false, 1)
+  streaks.hear("at", false, 1)
   expect streaks.mastered_sounds() == ["s"] and streaks.open_stories() == [0]
   expect streaks.due_sounds(1) == [] and streaks.due_sounds(2) == ["a", "t"]
   expect streaks.due_sounds(3) == ["a", "t", "s"]
@@ -92,9 +92,9 @@ test "a mistake ends the streak of every sound in the word, but locks no story" 
 
 test "an export has the review dates, and a story that was earned a moment ago" {
   var streaks = after_repeating("sat", 20)
-  record = streaks.export()
-  expect record.sounds[0] == SoundRecord { sound: "s", streak: 20, review_day: 8 }
-  expect record.open_stories == [0]
+  export = streaks.export()
+  expect export.sounds[0] == ExportedSound { sound: "s", streak: 20, review_day: 8 }
+  expect export.open_stories == [0]
 }
 
 test "a new allowance decides which stories unlock next, and changes nothing else" {
@@ -105,19 +105,19 @@ test "a new allowance decides which stories unlock next, and changes nothing els
   streaks.set_allowance(3)
   expect streaks.open_stories() == [0, 1]
   streaks.set_allowance(0)
-  expect streaks.export() == Record { ..before, open_stories: [0, 1] }
+  expect streaks.export() == Export { ..before, open_stories: [0, 1] }
 }
 
 test "the last day has a review date" {
   var streaks = after_repeating("a", 20)
-  streaks.record("a", true, 2_000_000)
+  streaks.hear("a", true, 2_000_000)
   expect streaks.export().sounds[0].review_day == 2_000_007
 }
 
 test "reviews are daily until a streak of 5, then 2 days apart, 4 from 7, and 7 from 10" {
   var streaks = after_repeating("a", 0)
   for gap in [1, 1, 1, 1, 2, 2, 4, 4, 4, 7, 7, 7] {
-    streaks.record("a", true, 10)
+    streaks.hear("a", true, 10)
     expect streaks.due_sounds(9 + gap) == [] and streaks.due_sounds(10 + gap) == ["a"]
   }
 }
@@ -134,8 +134,8 @@ test "the old tutor and its export agree with the plain old rules" (
   for day in 1..=15 {
     expect streaks.due_sounds(day) == plain.due(day)
     for attempt in samples.sitting(stories, edit rng) {
-      streaks.record(attempt.word.text, attempt.is_right, day)
-      plain.record(attempt.word, attempt.is_right, day)
+      streaks.hear(attempt.word.text, attempt.is_right, day)
+      plain.hear(attempt.word, attempt.is_right, day)
     }
 
     expect streaks.met_sounds() == plain.sounds().map(entry => entry.sound)
@@ -147,19 +147,19 @@ test "the old tutor and its export agree with the plain old rules" (
       expect streaks.open_stories() == open.keys().sorted()
     } else {
       expect streaks.export()
-        == Record { sounds: plain.sounds(), open_stories: open.keys().sorted() }
+        == Export { sounds: plain.sounds(), open_stories: open.keys().sorted() }
     }
   }
 }
 
 fn expect_export_of(is_earned: [Bool]) {
   var streaks = Streaks.start(is_earned.map(earned => [if earned { "a" } else { "z" }]), 0)
-  for _ in 0..5 { streaks.record("a", true, 1) }
+  for _ in 0..5 { streaks.hear("a", true, 1) }
   open = List.filled_by(is_earned.size, at => at).filter(at => is_earned[at])
   expect streaks.open_stories() == open
 
   // They're exported even if the child could no longer earn them.
-  streaks.record("a", false, 2)
+  streaks.hear("a", false, 2)
   expect streaks.export().open_stories == open
 }
 

@@ -70,7 +70,7 @@ pub fn assess(stories: [Story], allowance: Int, lines: [Line], next_day: Planned
   for day in 0..=switch_day {
     for line in lines {
       if line.day == day and line.says is :tried(word, is_right) {
-        old_rules.record(word, is_right, day)
+        old_rules.hear(word, is_right, day)
       }
     }
 
@@ -91,7 +91,7 @@ pub fn assess(stories: [Story], allowance: Int, lines: [Line], next_day: Planned
     for says in today {
       :tried(word, is_right) = says else continue
       if not is_right and not rules.tried.has((day, word.text)) { causes.push(rules.cause(word)) }
-      rules.record(word, is_right, day)
+      rules.hear(word, is_right, day)
     }
 
     for position in samples.ready(stories, rules.mastered(), allowance_on(day, lines, allowance)) {

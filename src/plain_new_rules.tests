@@ -1,5 +1,5 @@
 // A slow, plain version of the new rules in README.md and NOTES.md. It shares no code with them.
-import ./old_tutor { Sound, SoundRecord, Word }
+import ./old_tutor { Sound, ExportedSound, Word }
 
 pub data PlainSkill {
   confidence: Int = 400,
@@ -17,7 +17,7 @@ pub data PlainNewRules {
   waiting: Set<Sound> = Set(),
 }
 
-pub fn PlainNewRules.take_over(sounds: [SoundRecord], day: Int) -> PlainNewRules {
+pub fn PlainNewRules.take_over(sounds: [ExportedSound], day: Int) -> PlainNewRules {
   PlainNewRules {
     skills: Map.of(
       sounds,
@@ -45,7 +45,7 @@ pub fn PlainNewRules.cause(self, word: Word) -> Sound {
   cause
 }
 
-pub fn PlainNewRules.record(edit self, word: Word, is_right: Bool, day: Int) {
+pub fn PlainNewRules.hear(edit self, word: Word, is_right: Bool, day: Int) {
   if not @tried.add((day, word.text)) { return }
   cause = @cause(word)
   sounds = Set.of(word.sounds).keys()

@@ -1,12 +1,12 @@
 // A slow, plain version of the old rules in README.md and NOTES.md, to test Python against.
-import ./old_tutor { Sound, SoundRecord, Word }
+import ./old_tutor { Sound, ExportedSound, Word }
 
 pub data Heard { word: Word, is_right: Bool, day: Int }
 
 // It keeps every try, and works the streaks out from those.
 pub data PlainOldRules { history: List<Heard> = [] }
 
-pub fn PlainOldRules.record(edit self, word: Word, is_right: Bool, day: Int) {
+pub fn PlainOldRules.hear(edit self, word: Word, is_right: Bool, day: Int) {
   @history.push(Heard { word, is_right, day })
 }
 
@@ -18,7 +18,7 @@ table review_gap(streak: Size) -> Int {
 }
 
 // In the order that the child met them.
-pub fn PlainOldRules.sounds(self) -> List<SoundRecord> {
+pub fn PlainOldRules.sounds(self) -> List<ExportedSound> {
   Set.of(@history.flat_map(heard => heard.word.sounds)).map(sound => {
     var streak = 0, last_day = 0
     for heard in @history {
@@ -27,7 +27,7 @@ pub fn PlainOldRules.sounds(self) -> List<SoundRecord> {
       last_day = heard.day
     }
 
-    SoundRecord { sound, streak, review_day: last_day + review_gap(streak) }
+    ExportedSound { sound, streak, review_day: last_day + review_gap(streak) }
   })
 }
 

@@ -108,7 +108,7 @@ fn Child.try_word(edit self, word: Word, edit sitting: Sitting) {
   }
 
   match edit @new_rules {
-    some(rules) => rules.record(word, causes is none, sitting.day)
-    none => @old_rules.record(word, causes is none, sitting.day)
+    some(rules) => rules.hear(word, causes is none, sitting.day)
+    none => @old_rules.hear(word, causes is none, sitting.day)
   }
 }

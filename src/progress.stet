@@ -1,8 +1,11 @@
 // One child's progress under the new rules. All of a day's reading is one sitting.
 part repeating, waiting
 
-import ./old_tutor { Day, PlannedDay, Record, Sound, Word }
+import ./old_tutor { Day, PlannedDay, Export, Sound, Word }
 import ./skill { Confidence, Gap, Skill, doubt, starting_confidence }
+
+// One attempt at reading a word.
+pub data Try { word: Word, is_right: Bool }
 
 pub type Progress {
   skills: Map<Sound, Skill> = Map(),
@@ -20,11 +23,11 @@ pub fn Progress.new() -> Progress {
   Progress {}
 }
 
-pub fn Progress.carried_over(record: Record, day: Day) -> Progress {
+pub fn Progress.carried_over(export: Export, day: Day) -> Progress {
   claim every sound: Sound { not result.has_read(sound) and not result.is_mastered(sound) }
   claim every sound: Sound { not result.is_waiting(sound) }
   claim every sound: Sound {
-    result.has_met(sound) == record.sounds.any(entry => entry.sound == sound)
+    result.has_met(sound) == export.sounds.any(entry => entry.sound == sound)
   }
 
   // A streak is at most one sitting, and reading on the same day won't make it two.
@@ -35,12 +38,12 @@ pub fn Progress.carried_over(record: Record, day: Day) -> Progress {
   // No sound gets a sitting from another's streak, or from one that a mistake has ended.
   claim every sound: Sound {
     if result.sittings(sound) > 0 {
-      record.sounds.any(entry => entry.sound == sound and entry.streak > 0)
+      export.sounds.any(entry => entry.sound == sound and entry.streak > 0)
     }
   }
 
   var skills = Map<Sound, Skill>()
-  for entry in record.sounds { skills[entry.sound] = Skill.carried_over(entry, day) }
+  for entry in export.sounds { skills[entry.sound] = Skill.carried_over(entry, day) }
 
   Progress { skills, today: day }
 }
@@ -205,7 +208,7 @@ pub fn Progress.is_repeat(self, word: Word, day: Day) -> Bool {
 }
 
 // Only the first try at a word in a sitting counts, since after that the child has just heard it.
-pub fn Progress.record(edit self, word: Word, is_right: Bool, day: Day) {
+pub fn Progress.hear(edit self, word: Word, is_right: Bool, day: Day) {
   require day >= @today
 
   // The repeats are exactly the words that have been tried in this sitting.
@@ -268,10 +271,10 @@ pub fn Progress.record(edit self, word: Word, is_right: Bool, day: Day) {
   if is_right { @credit(word, day) } else { @share_blame(word, day) }
 }
 
-// What `record` leaves, in a form that claims can call.
+// What `hear` leaves, in a form that claims can call.
 pub fn Progress.after_try(self, word: Word, is_right: Bool, day: Day) -> Progress {
   var next = copy self
-  next.record(word, is_right, day)
+  next.hear(word, is_right, day)
   next
 }
 

@@ -7,7 +7,7 @@ import ./samples
 fn word_of(text: Str) -> Word { OldTutor.break_into_words(text)[0] }
 
 fn Progress.read_all(edit self, text: Str, day: Day) {
-  for word in OldTutor.break_into_words(text) { @record(word, true, day) }
+  for word in OldTutor.break_into_words(text) { @hear(word, true, day) }
 }
 
 // Has read the text on each of days 1 to 5.
@@ -36,7 +36,7 @@ test "after earlier reading, a repeated word masters a sound only if one try wou
 
 test "echoing a word after a mistake doesn't undo the mistake" {
   var progress = Progress.new()
-  progress.record(word_of("a"), false, 1)
+  progress.hear(word_of("a"), false, 1)
   progress.read_all("a a a a", 1)
   expect progress.confidence("a") == 300
   progress.read_all("a", 2)
@@ -45,14 +45,14 @@ test "echoing a word after a mistake doesn't undo the mistake" {
 
 test "a sound that's in a word twice counts once" {
   var progress = Progress.new()
-  progress.record(word_of("dad"), each(true, false), 1)
+  progress.hear(word_of("dad"), each(true, false), 1)
   expect progress.confidence("d") == progress.confidence("a")
 }
 
 test "the unfamiliar sound is blamed, and only it comes up for review" {
   var progress = fluent_in("sip tip pit")
   expect progress.likely_cause(word_of("ship")) == "sh"
-  progress.record(word_of("ship"), false, 6)
+  progress.hear(word_of("ship"), false, 6)
   expect progress.is_mastered("i") and progress.is_mastered("p")
   expect progress.due_sounds(6) == [] and progress.due_sounds(7) == ["s", "sh"]
 }
@@ -60,16 +60,16 @@ test "the unfamiliar sound is blamed, and only it comes up for review" {
 test "a sound that's first met in a misread word is due tomorrow, behind the overdue ones" {
   var progress = Progress.new()
   progress.read_all("mud", 1)
-  progress.record(word_of("splat"), false, 9)
+  progress.hear(word_of("splat"), false, 9)
   expect progress.due_sounds(9) == ["m", "u", "d"]
   expect progress.due_sounds(10) == ["m", "u", "d", "s", "p", "l", "a", "t"]
 }
 
 test "a blamed sound keeps its place until it's drilled" {
   var progress = Progress.new()
-  progress.record(word_of("at"), false, 1)
+  progress.hear(word_of("at"), false, 1)
   progress.read_all("mud", 2)
-  progress.record(word_of("a"), each(true, false), 3)
+  progress.hear(word_of("a"), each(true, false), 3)
   expect progress.due_sounds(4) == ["a", "t", "m", "u", "d"]
   progress.start_drills(["a", "z"], 4)
   expect progress.due_sounds(4) == ["t", "m", "u", "d"]
@@ -80,7 +80,7 @@ test "the last of 39 sounds is drilled in the tenth sitting, however its reading
   is_right = each(true, false)
   words = List.filled_by(39, at => Word { text: "{at}", sounds: ["{at}"] })
   var progress = Progress.new()
-  for word in words { progress.record(word, false, 1) }
+  for word in words { progress.hear(word, false, 1) }
   tries = words.map(word => Try { word, is_right })
   visits = List.filled_by(10, at => Visit { day: at + 2, other_drills: [], tries })
   expect a_waiting_sound_is_drilled(progress, "38", visits)
@@ -89,14 +89,14 @@ test "the last of 39 sounds is drilled in the tenth sitting, however its reading
     due = progress.due_sounds(visit.day)
     expect due.first_items(4).has("38") == (visit.day == 11)
     progress.start_drills(due.first_items(4), visit.day)
-    for word in words { progress.record(word, is_right, visit.day) }
+    for word in words { progress.hear(word, is_right, visit.day) }
   }
 }
 
 test "a forgotten sound is found from what the misread words share" {
   var progress = fluent_in("sat sit tap tip pat pit nap nip")
   for word in OldTutor.break_into_words("sat sit tap tip pat pit nap nip pin pan tin tan") {
-    progress.record(word, not word.sounds.has("i"), 6)
+    progress.hear(word, not word.sounds.has("i"), 6)
   }
 
   expect progress.likely_cause(word_of("spin")) == "i"
@@ -117,12 +117,12 @@ test "progress agrees with the plain new rules, with or without a handover" (
     var earlier = PlainOldRules {}
     for day in 1..=switch_day {
       for attempt in samples.sitting(stories, edit rng) {
-        earlier.record(attempt.word, attempt.is_right, day)
+        earlier.hear(attempt.word, attempt.is_right, day)
       }
     }
 
     progress =
-      Progress.carried_over(Record { sounds: earlier.sounds(), open_stories: [] }, switch_day)
+      Progress.carried_over(Export { sounds: earlier.sounds(), open_stories: [] }, switch_day)
     plain = PlainNewRules.take_over(earlier.sounds(), switch_day)
   }
 
@@ -136,8 +136,8 @@ test "progress agrees with the plain new rules, with or without a handover" (
     plain.choose(chosen, day)
     for attempt in samples.sitting(stories, edit rng) {
       expect progress.likely_cause(attempt.word) == plain.cause(attempt.word)
-      progress.record(attempt.word, attempt.is_right, day)
-      plain.record(attempt.word, attempt.is_right, day)
+      progress.hear(attempt.word, attempt.is_right, day)
+      plain.hear(attempt.word, attempt.is_right, day)
       expect progress.mastered_sounds() == plain.mastered()
     }
 

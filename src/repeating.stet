@@ -3,8 +3,6 @@
 // it. The program doesn't call them.
 part of progress
 
-pub data Try { word: Word, is_right: Bool }
-
 // Whatever is tried in between, and however each try goes.
 pub fn a_repeat_changes_nothing(
   take progress: Progress,
@@ -17,10 +15,10 @@ pub fn a_repeat_changes_nothing(
 
   claim result
 
-  progress.record(first.word, first.is_right, day)
-  for attempt in between { progress.record(attempt.word, attempt.is_right, day) }
+  progress.hear(first.word, first.is_right, day)
+  for attempt in between { progress.hear(attempt.word, attempt.is_right, day) }
   spec before = progress
-  progress.record(again.word, again.is_right, day)
+  progress.hear(again.word, again.is_right, day)
   proof_only(identical(progress, before))
 }
 
@@ -46,7 +44,7 @@ pub fn one_word_is_not_enough(
         and (not progress.is_nearly_mastered(sound) or progress.is_repeat(word, day))
     }
 
-    progress.record(attempt.word, attempt.is_right, day)
+    progress.hear(attempt.word, attempt.is_right, day)
   }
 
   progress
@@ -69,7 +67,7 @@ pub fn one_sitting_is_not_enough(
     invariant progress.sittings(sound)
       <= earlier + if progress.has_counted(sound, day) { 1 } else { 0 }
 
-    progress.record(attempt.word, attempt.is_right, day)
+    progress.hear(attempt.word, attempt.is_right, day)
   }
 
   progress

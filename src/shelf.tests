@@ -1,12 +1,12 @@
 import ./new_tutor { NewTutor }
-import ./old_tutor { Record }
+import ./old_tutor { Export }
 
 fn sample() -> List<Story> { course.parse("# One\nsat\n# Two\npat\n# Three\nat") }
 
 // These stories open whatever their sounds, since the tutor was handed them as open.
 fn Shelf.open(edit self, positions: List<Int>, day: Day) -> ignorable Set<Int> {
   var tutor: Tutor =
-    :new_rules(NewTutor.take_over(Record { sounds: [], open_stories: positions }, day))
+    :new_rules(NewTutor.take_over(Export { sounds: [], open_stories: positions }, day))
   @open_earned(edit tutor, 0, day)
 }
 

@@ -1,5 +1,5 @@
 // The new mastery and review rules, for one sound.
-import ./old_tutor { Day, SoundRecord }
+import ./old_tutor { Day, ExportedSound }
 
 // The estimated chance that the child reads the sound correctly, in thousandths.
 pub type Confidence = Int where 0 <= it <= 1000
@@ -38,17 +38,17 @@ pub fn Skill.first_met(day: Day) -> Skill { Skill { review_day: day + 1 } }
 fn raised(confidence: Confidence) -> Confidence { confidence + (1000 - confidence) / 4 }
 
 // The streak may be one word repeated in one sitting, so it counts as one sitting, with no words.
-pub fn Skill.carried_over(record: SoundRecord, day: Day) -> Skill {
-  claim result.words is :no_word and result.review_day == record.review_day
-  claim result.sittings == if record.streak == 0 { 0 } else { 1 }
+pub fn Skill.carried_over(exported: ExportedSound, day: Day) -> Skill {
+  claim result.words is :no_word and result.review_day == exported.review_day
+  claim result.sittings == if exported.streak == 0 { 0 } else { 1 }
 
   var confidence: Confidence = starting_confidence
-  for _ in 0..min(record.streak, longest_carried_streak) { confidence = raised(confidence) }
+  for _ in 0..min(exported.streak, longest_carried_streak) { confidence = raised(confidence) }
   Skill {
     confidence,
-    sittings: min(record.streak, 1),
+    sittings: min(exported.streak, 1),
     last_right_day: day,
-    review_day: record.review_day,
+    review_day: exported.review_day,
     scheduled_on: day,
   }
 }

@@ -19,7 +19,7 @@ test "a sound with only one word can be mastered over several sittings" {
 }
 
 test "after an old streak, one word still needs four sittings in all" {
-  var skill = Skill.carried_over(SoundRecord { sound: "z", streak: 50, review_day: 8 }, 1)
+  var skill = Skill.carried_over(ExportedSound { sound: "z", streak: 50, review_day: 8 }, 1)
   for day in 2..=3 { skill.read_right("zip", day) }
   expect skill.confidence == 856 and not skill.is_mastered
   skill.read_right("zip", 4)
@@ -28,13 +28,13 @@ test "after an old streak, one word still needs four sittings in all" {
 
 test "a broken streak isn't a sitting, so one more isn't enough" {
   streak = each(0, 1)
-  var skill = Skill.carried_over(SoundRecord { sound: "s", streak, review_day: 2 }, 1)
+  var skill = Skill.carried_over(ExportedSound { sound: "s", streak, review_day: 2 }, 1)
   for word in ["sat", "sip", "sun", "sad", "sit", "sap"] { skill.read_right(word, 2) }
   expect skill.is_mastered == (streak == 1)
 }
 
 test "reading on the day of the handover keeps the old review date" {
-  var skill = Skill.carried_over(SoundRecord { sound: "s", streak: 10, review_day: 8 }, 1)
+  var skill = Skill.carried_over(ExportedSound { sound: "s", streak: 10, review_day: 8 }, 1)
   skill.read_right("sat", 1)
   expect skill.review_day == 8
 }

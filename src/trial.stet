@@ -2,7 +2,7 @@
 import ./course { Story }
 import ./learner { Learner, Profile }
 import ./new_tutor { NewTutor }
-import ./old_tutor { Day, Record, Sound, Streaks, Word }
+import ./old_tutor { Day, Export, Sound, Streaks, Word }
 import ./progress { Progress }
 import ./reading_record { Writer }
 import ./shelf { Shelf }
@@ -85,8 +85,8 @@ pub fn run(
   claim never uses Progress.start_drills except [Trial.sit]
 
   // Every story that the old tutor hands over is still open at the end of the course.
-  claim every Streaks.export returned record {
-    every position in record.open_stories { result.openings.has(position) }
+  claim every Streaks.export returned export {
+    every position in export.open_stories { result.openings.has(position) }
   }
 
   tutor: Tutor = match track {
@@ -104,7 +104,7 @@ pub fn run(
   }
 
   for day in 0..plan.days + 1 {
-    invariant every Streaks.export returned record { trial.keeps_open(record) }
+    invariant every Streaks.export returned export { trial.keeps_open(export) }
 
     trial.pass_day(day, track)
   }
@@ -121,8 +121,8 @@ spec fn Trial.has_offered(self, open_before: Set<Int>) -> Bool {
     }
 }
 
-spec fn Trial.keeps_open(self, record: Record) -> Bool {
-  @tutor is :new_rules(rules) and every position in record.open_stories {
+spec fn Trial.keeps_open(self, export: Export) -> Bool {
+  @tutor is :new_rules(rules) and every position in export.open_stories {
     rules.open_stories.has(position) and @diary.openings.has(position)
   }
 }
@@ -133,13 +133,13 @@ fn Trial.pass_day(edit self, day: Day, track: Track) {
   claim if old @tutor is :new_rules(before) { @has_offered(before.open_stories) }
 
   // All of the day's reading is one sitting.
-  claim before Tutor.record(day: recorded) { recorded == day }
+  claim before Tutor.hear(day: heard_on) { heard_on == day }
 
   claim (@tutor is :new_rules(_))
     == (old @tutor is :new_rules(_) or (track is :switched and day == @plan.switch_day))
-  claim every Streaks.export returned record { @keeps_open(record) }
-  claim every record: Record {
-    if (old self).keeps_open(record) { @keeps_open(record) }
+  claim every Streaks.export returned export { @keeps_open(export) }
+  claim every export: Export {
+    if (old self).keeps_open(export) { @keeps_open(export) }
   }
 
   if day > 0 and @profile.attends(day) { @sit(day) }
@@ -164,7 +164,7 @@ fn Trial.sit(edit self, day: Day) {
 
   // The tutor is told of just the sounds that the child is drilled in, before any word is read.
   claim Tutor.start_drills.calls.size == 1
-  claim before Tutor.record { Tutor.start_drills called }
+  claim before Tutor.hear { Tutor.start_drills called }
   claim every Tutor.start_drills(_, sounds, chosen_on) returned _ {
     chosen_on == day
       and @diary.sittings.last() is some(latest)
@@ -226,8 +226,8 @@ fn Trial.read_each(edit self, words: [Word], tries: Size, edit sitting: Sitting)
 
 fn Trial.read(edit self, word: Word, edit sitting: Sitting) {
   // The tutor hears each try once, and can't tell a careless slip from any other mistake.
-  claim Tutor.record.calls.size == 1
-  claim before Tutor.record(_, heard, is_right, day) {
+  claim Tutor.hear.calls.size == 1
+  claim before Tutor.hear(_, heard, is_right, day) {
     heard == word
       and day == old sitting.day
       and last Learner.read returned reading
@@ -241,7 +241,7 @@ fn Trial.read(edit self, word: Word, edit sitting: Sitting) {
     sitting.mistakes.push(Mistake { word, blamed: @tutor.likely_cause(word), causes })
   }
 
-  @tutor.record(word, reading is :right, sitting.day)
+  @tutor.hear(word, reading is :right, sitting.day)
   if edit @diary.record is some(writer) { writer.add_try(word, reading is :right, sitting.day) }
 }
 
@@ -265,9 +265,9 @@ fn Trial.hand_over(edit self, day: Day) {
 
   // It opens and locks nothing, and the open stories are just those that Python exports.
   claim identical(@diary.openings, old @diary.openings)
-  claim every Streaks.export returned record {
+  claim every Streaks.export returned export {
     every position: Int {
-      @diary.openings.has(position) == record.open_stories.has(position)
+      @diary.openings.has(position) == export.open_stories.has(position)
     }
   }
 

@@ -54,7 +54,7 @@ pub fn Tutor.likely_cause(self, word: Word) -> Sound? {
   if self is :new_rules(rules) { rules.progress.likely_cause(word) } else { none }
 }
 
-pub fn Tutor.record(edit self, word: Word, is_right: Bool, day: Day) {
+pub fn Tutor.hear(edit self, word: Word, is_right: Bool, day: Day) {
   claim match old self {
     :old_rules(_) => self is :old_rules(_)
     :new_rules(before) => self is :new_rules(after)
@@ -63,8 +63,8 @@ pub fn Tutor.record(edit self, word: Word, is_right: Bool, day: Day) {
   }
 
   match edit self {
-    :old_rules(streaks) => streaks.record(word.text, is_right, day)
-    :new_rules(rules) => rules.record(word, is_right, day)
+    :old_rules(streaks) => streaks.hear(word.text, is_right, day)
+    :new_rules(rules) => rules.hear(word, is_right, day)
   }
 }
 
@@ -93,13 +93,13 @@ pub fn Tutor.offer_stories(edit self, stories: [Story], allowance: Size) -> Set<
 }
 
 // Starts the new rules, after the old ones have offered that day's stories. It opens no story: if
-// a preview of the handover did, adding a day to the child's record could lock that story again.
+// a preview of the handover did, adding a day to the child's export could lock that story again.
 pub fn Tutor.hand_over(edit self, open_before: Set<Int>, day: Day) -> Handover {
   // The new rules start from just what Python exported.
   claim if old self is :old_rules(_) {
     self is :new_rules(rules)
-      and last Streaks.export returned record
-      and identical(rules, NewTutor.take_over(record, day))
+      and last Streaks.export returned export
+      and identical(rules, NewTutor.take_over(export, day))
   }
 
   // The same stories are open, whatever Python exports, and a second handover changes nothing.
@@ -109,16 +109,19 @@ pub fn Tutor.hand_over(edit self, open_before: Set<Int>, day: Day) -> Handover {
   }
 
   if edit self is :old_rules(streaks) {
-    record = streaks.export()
+    export = streaks.export()
 
     // No proof can see into Python, and no test can try a course of every size.
-    exported = Set.of(record.open_stories)
-    if not exported.has_all(open_before) {
+    open_in_export = Set.of(export.open_stories)
+    if not open_in_export.has_all(open_before) {
       panic("the old tutor's export leaves out an open story")
     }
 
-    if not open_before.has_all(exported) { panic("the old tutor's export has a locked story") }
-    self = :new_rules(NewTutor.take_over(record, day))
+    if not open_before.has_all(open_in_export) {
+      panic("the old tutor's export has a locked story")
+    }
+
+    self = :new_rules(NewTutor.take_over(export, day))
   }
 
   :new_rules(rules) = self else panic("the handover starts the new rules")

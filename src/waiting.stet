@@ -4,7 +4,7 @@ part of progress
 // A sitting, whose drills are the first four due sounds and any others.
 pub data Visit { day: Day, other_drills: List<Sound>, tries: List<Try> }
 
-// A sound that's blamed for a first try is drilled within ten sittings. `record` claims that it's
+// A sound that's blamed for a first try is drilled within ten sittings. `hear` claims that it's
 // left waiting. This plays any ten sittings from there, and returns whether one of them drills it.
 pub fn a_waiting_sound_is_drilled(take progress: Progress, sound: Sound, visits: [Visit]) -> Bool {
   require progress.is_waiting(sound), progress.skills.size <= 39
@@ -37,7 +37,7 @@ pub fn a_waiting_sound_is_drilled(take progress: Progress, sound: Sound, visits:
       invariant progress.is_waiting(sound) and progress.is_due(sound, date)
       invariant progress.has_due_only(met, reviewed, date)
 
-      progress.record(attempt.word, attempt.is_right, visit.day)
+      progress.hear(attempt.word, attempt.is_right, visit.day)
     }
   }
 
