@@ -1,6 +1,7 @@
 // Tells a teacher what the handover does to one child, why each story is locked, and what's next.
 import ./child { Assessment, NextSitting, StoryStatus }
 import ./course { Story }
+import ./report_lines
 
 fn listed(items: [Text], separator: Str = " ") -> Text {
   if items.is_empty() { "-" } else { items.join(separator) }
@@ -10,10 +11,9 @@ fn numbered(stories: [Story], position: Int) -> Text { "{position + 1}. {stories
 
 fn summary(assessment: Assessment) -> Text {
   switch = assessment.switch
-  handover = switch.handover
   blamed = assessment.blamed.map(blame => "{blame.sound} {blame.count}")
   "{if switch.is_preview { "Would switch" } else { "Switched" }} after day {switch.day}.\n"
-    + "Stories kept open at the handover: {handover.kept()} of {handover.open_before.size}.\n"
+    + report_lines.stories_kept([switch.handover])
     + "Mastered: {listed(assessment.mastered)}\n"
     + "To master again: {listed(assessment.to_master_again)}\n"
     + "Waiting for a drill: {listed(assessment.waiting)}\n"

@@ -2,7 +2,7 @@
 import unicode
 import ./course { Story }
 import ./learner { Profile }
-import ./report
+import ./report_lines
 import ./trial { Diary, Mistake, Plan, Sitting, Track }
 
 // Both tables have a column for each track.
@@ -61,11 +61,11 @@ pub fn describe(stories: [Story], plan: Plan, profile: Profile) -> Text {
   handover = switched.handover else panic("the switch is within the course")
   split = switched.sittings.partition_point(sitting => sitting.day <= plan.switch_day)
   [
-    "{profile.name} {profile.about}.\n" + report.heading(stories, plan),
+    "{profile.name} {profile.about}.\n" + report_lines.heading(stories, plan),
     story_table(stories, diaries),
     practice_table(stories, diaries),
     "Before the switch\n" + sitting_table(stories, switched.sittings[..split]),
-    "Stories kept open at the handover: {handover.kept()} of {handover.open_before.size}.\n",
+    report_lines.stories_kept([handover]),
     "After the switch, with the sound that probably caused each mistake\n"
       + sitting_table(stories, switched.sittings[split..]),
   ].join("\n")

@@ -2,12 +2,12 @@ import cli
 import io
 import ./child
 import ./child_report
+import ./compare_report
 import ./course { Story }
 import ./learner { Profile }
 import ./learner_report
 import ./old_tutor { Day, OldTutor, PlannedDay }
 import ./reading_record
-import ./report
 import ./trial { Plan }
 
 // Tries a reading tutor's old and new progress rules on invented learners, or on a real child.
@@ -110,7 +110,7 @@ fn output_of(command: Command) -> Text {
   }
 
   match command {
-    :compare(options) => report.comparison(read_stories(options.stories), options.plan())
+    :compare(options) => compare_report.describe(read_stories(options.stories), options.plan())
     :learner(profile, options, learner_options) if learner_options.record =>
       learner_report.record(read_stories(options.stories), options.plan(), profile)
     :learner(profile, options, _) =>

@@ -2,7 +2,9 @@
 import unicode
 import ./course { Story }
 import ./learner { Profile }
+import ./report_lines
 import ./trial { Diary, Mistake, Plan, Track }
+import ./tutor { Handover }
 
 const legend = """
   Too early: the learner didn't really know enough of the story's sounds when it opened.
@@ -12,12 +14,6 @@ const legend = """
 
 fn percent(part: F64, whole: Int) -> Text {
   if whole == 0 { "-" } else { "{(100.0 * part / F64(whole)).to_fixed(0)}%" }
-}
-
-pub fn heading(stories: [Story], plan: Plan) -> Text {
-  "{stories.size.with_noun("story", "stories")} over {plan.days.with_noun("day", "days")}, "
-    + "switching after day {plan.switch_day}. "
-    + "A new story may have {plan.allowance.with_noun("unmastered sound", "unmastered sounds")}.\n"
 }
 
 fn figures(diary: Diary, switch_day: Int) -> List<Text> {
@@ -52,13 +48,13 @@ fn BlameScore.summary(self) -> Text {
     + "Picking one of the word's sounds at random would score {percent(@found_by_chance, @mistakes)}.\n"
 }
 
-pub fn comparison(stories: [Story], plan: Plan) -> Text {
+pub fn describe(stories: [Story], plan: Plan) -> Text {
   var rows: List<List<Text>> = [
     ["", "", "Stories", "Stories", "Too", "", "Drills"],
     ["Learner", "Rules", "at switch", "at end", "early", "Drills", "needed", "Misread"],
   ]
 
-  var score = BlameScore {}, earned = 0, kept = 0
+  var score = BlameScore {}, handovers = List<Handover>()
   for profile in Profile.all {
     rows.push([])
     for at, track in Track.all {
@@ -69,18 +65,15 @@ pub fn comparison(stories: [Story], plan: Plan) -> Text {
         for mistake in sitting.mistakes { score.add(mistake) }
       }
 
-      if diary.handover is some(handover) {
-        earned += handover.open_before.size
-        kept += handover.kept()
-      }
+      if diary.handover is some(handover) { handovers.push(handover) }
     }
   }
 
   [
-    heading(stories, plan),
+    report_lines.heading(stories, plan),
     Profile.all.map(profile => "{profile.name} {profile.about}.\n").join(""),
     unicode.format_table(rows, [:left, :left, :right, :right, :right, :right, :right, :right]),
-    "Stories kept open at the handover: {kept} of {earned}.\n" + score.summary(),
+    report_lines.stories_kept(handovers) + score.summary(),
     "{legend}\n",
   ].join("\n")
 }
