@@ -1,6 +1,7 @@
 import random
 import ./old_tutor { OldTutor }
 import ./plain_child { Line }
+import ./plain_stories
 import ./samples
 
 type Allowance = Int where 0 <= it <= 5
@@ -212,7 +213,7 @@ test "whatever a child can't read, each sitting drills a sound that they've yet 
     assessment = assess(stories, allowance, entries, day)
     if assessment.stories.find_where(status => status.access is :locked(_)) is some(position) {
       drilled = assessment.next.drills.map(drill => drill.sound)
-      expect samples.drills_an_unmet_sound(drilled, stories[position], tried)
+      expect plain_stories.drills_an_unmet_sound(drilled, stories[position], tried)
     }
 
     text.add(record_of(assessment.next, stories, hard))

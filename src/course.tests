@@ -1,4 +1,4 @@
-import ./samples { LineBreak, TypedFile }
+import ./typed_file { LineBreak, TypedFile }
 
 test "stories have their words and sounds" {
   stories = parse("\u{feff}# One\r\nDad sat.\r\nDad!\n\n# Two\nShe did.")
@@ -29,12 +29,15 @@ test "a title that has run into the line before it is refused" {
   expect parse("# One\nPat sat.{each("", " ", "\t")}# Two\nShip.") fails Problem.misplaced_title(2)
 }
 
-table Spacing     | text: Str {
-  space           | " "
-  no_break_space  | "\u{a0}"
-  newline         | "\n"
-  carriage_return | "\r"
-  line_separator  | "\u{2028}"
+type Space = ordinary | no_break
+type Spacing = space(Space) | line_break(LineBreak)
+
+fn Spacing.text(self) -> Str {
+  match self {
+    :space(:ordinary) => " "
+    :space(:no_break) => "\u{a0}"
+    :line_break(kind) => kind.text
+  }
 }
 
 test "however stories are joined, all are kept or the course is refused" (
@@ -42,10 +45,10 @@ test "however stories are joined, all are kept or the course is refused" (
 ) {
   var text = "# Pat\nPat sat."
   for joint in joints {
-    text.add(joint.map(spacing => spacing.text).join("") + "# Pat\nPat sat.")
+    text.add(joint.map(spacing => spacing.text()).join("") + "# Pat\nPat sat.")
   }
 
-  if joints.all(joint => joint.any(spacing => spacing is not :space | :no_break_space)) {
+  if joints.all(joint => joint.any(spacing => spacing is :line_break(_))) {
     expect parse(text).map(story => story.words.size) == List.filled(joints.size + 1, 2)
   } else {
     expect parse(text) fails Problem.misplaced_title(_)

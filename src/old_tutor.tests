@@ -1,6 +1,7 @@
 // These tests call the real Python module.
 import random
 import ./plain_old_rules { PlainOldRules }
+import ./plain_stories
 import ./samples
 
 fn sounded_out(text: Str) -> Text {
@@ -140,7 +141,7 @@ test "the old tutor and its export agree with the plain old rules" (
 
     expect streaks.met_sounds() == plain.sounds().map(entry => entry.sound)
     expect streaks.mastered_sounds() == plain.mastered()
-    open.add_all(samples.ready(stories, plain.mastered(), allowance))
+    open.add_all(plain_stories.ready(stories, plain.mastered(), allowance))
 
     // Each call has to unlock the day's stories by itself, so only one is made.
     if rng.chance(0.5) {

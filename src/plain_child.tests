@@ -1,5 +1,6 @@
-// A plain version of following a record, written from the tickets. It visits every day, and uses
-// the plain rules in place of both tutors. It shares only the word breakdown with the real one.
+// A plain version of following a record, by the rules in README.md and NOTES.md, and made-up
+// records to try it on. It visits every day, and uses the plain rules in place of both tutors. It
+// shares only the word breakdown with the real one.
 import random
 import ./child { Assessment, Blame, NextSitting, StoryStatus, Switch }
 import ./course { Story }
@@ -7,6 +8,7 @@ import ./lesson { Drill }
 import ./old_tutor { Day, PlannedDay, Sound, Word }
 import ./plain_new_rules { PlainNewRules }
 import ./plain_old_rules { PlainOldRules }
+import ./plain_stories
 import ./samples
 import ./tutor { Handover }
 
@@ -74,7 +76,7 @@ pub fn assess(stories: [Story], allowance: Int, lines: [Line], next_day: Planned
       }
     }
 
-    for position in samples.ready(
+    for position in plain_stories.ready(
       stories,
       old_rules.mastered(),
       allowance_on(day, lines, allowance),
@@ -94,7 +96,11 @@ pub fn assess(stories: [Story], allowance: Int, lines: [Line], next_day: Planned
       rules.hear(word, is_right, day)
     }
 
-    for position in samples.ready(stories, rules.mastered(), allowance_on(day, lines, allowance)) {
+    for position in plain_stories.ready(
+      stories,
+      rules.mastered(),
+      allowance_on(day, lines, allowance),
+    ) {
       if not opened_on.has(position) { opened_on[position] = day }
     }
   }
@@ -205,6 +211,9 @@ fn status_of(story: Story, opened_on: Day?, mastered: [Sound], allowance: Int) -
   if opened_on is some(day) { return StoryStatus { access: :open(day), unmastered } }
 
   var to_go = 0
-  while samples.ready([story], mastered + unmastered[..to_go], allowance).is_empty() { to_go += 1 }
+  while plain_stories.ready([story], mastered + unmastered[..to_go], allowance).is_empty() {
+    to_go += 1
+  }
+
   StoryStatus { access: :locked(to_go), unmastered }
 }

@@ -1,12 +1,12 @@
-// A plain version of a whole trial, written from NOTES.md. It uses the real learner and lesson
-// plan, and the plain rules in place of both tutors.
+// A plain version of a whole trial, by the rules in README.md and NOTES.md. It uses the real
+// learner and lesson plan, and the plain rules in place of both tutors.
 import ./course { Story }
 import ./learner { Learner, Profile }
 import ./lesson { Advice, WordBank }
 import ./old_tutor { Day, Sound, Word }
 import ./plain_new_rules { PlainNewRules }
 import ./plain_old_rules { PlainOldRules }
-import ./samples
+import ./plain_stories
 import ./trial { Diary, Mistake, Opening, Plan, Practice, Sitting, Track }
 import ./tutor { Handover }
 
@@ -46,8 +46,8 @@ fn Child.advice(self, day: Day) -> Advice {
 
 fn Child.open_ready(edit self, stories: [Story], allowance: Int, day: Day) {
   known = stories.flat_map(story => story.sounds.keys()).filter(sound => @learner.knows(sound))
-  really_ready = samples.ready(stories, known, allowance)
-  for position in samples.ready(stories, @advice(day).mastered.keys(), allowance) {
+  really_ready = plain_stories.ready(stories, known, allowance)
+  for position in plain_stories.ready(stories, @advice(day).mastered.keys(), allowance) {
     if not @diary.openings.has(position) {
       @diary.openings[position] = Opening { day, is_too_early: not really_ready.has(position) }
     }

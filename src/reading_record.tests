@@ -1,4 +1,4 @@
-import ./samples { LineBreak, TypedFile }
+import ./typed_file { LineBreak, TypedFile }
 
 fn tries_of(text: Str, is_right: Bool) -> List<Try> {
   OldTutor.break_into_words(text).map(word => Try { word, is_right })

@@ -1,7 +1,6 @@
 // A small course and made-up reading, for comparing the rules with their plain versions.
 import random
 import ./course { Story }
-import ./old_tutor { Sound, Word }
 import ./progress { Try }
 
 // The third story is easier than the second, so stories can open out of order. Only "zip" has z.
@@ -19,42 +18,4 @@ pub fn sitting(stories: [Story], edit rng: random.Rng) -> List<Try> {
   }
 
   tries
-}
-
-// The positions of the stories whose words have no more unmastered sounds than are allowed.
-pub fn ready(stories: [Story], mastered: [Sound], allowance: Int) -> Set<Int> {
-  var positions = Set<Int>()
-  for position, story in stories {
-    sounds = Set.of(story.words.flat_map(word => word.sounds))
-    if sounds.difference(Set.of(mastered)).size <= allowance { positions.add(position) }
-  }
-
-  positions
-}
-
-// If the story has sounds that are in none of the words tried so far, one of them is drilled.
-pub fn drills_an_unmet_sound(drilled: [Sound], first_locked: Story, tried: [Word]) -> Bool {
-  unmet = first_locked.sounds.difference(Set.of(tried.flat_map(word => word.sounds)))
-  unmet.is_empty() or drilled.any(sound => unmet.has(sound))
-}
-
-pub table LineBreak   | text: Str {
-  lf                  | "\n"
-  cr                  | "\r"
-  cr_lf               | "\r\n"
-  vertical_tab        | "\u{b}"
-  form_feed           | "\u{c}"
-  next_line           | "\u{85}"
-  line_separator      | "\u{2028}"
-  paragraph_separator | "\u{2029}"
-}
-
-// A file that's typed a line at a time, and the number that its next line would have.
-pub data TypedFile { text: Text = "", next_line_number: Int = 1 }
-
-pub fn TypedFile.add(edit self, line: Str, ending: LineBreak) {
-  @text.add(line)
-  is_rest_of_cr_lf = @text.ends_with("\r") and ending is :lf
-  if not is_rest_of_cr_lf { @next_line_number += 1 }
-  @text.add(ending.text)
 }

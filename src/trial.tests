@@ -1,4 +1,5 @@
 import ./child
+import ./plain_stories
 import ./plain_trial
 import ./samples
 
@@ -211,7 +212,7 @@ test "on every track, each sitting drills a sound that the learner has yet to me
     }
 
     if stories.get(first_locked) is some(story) {
-      expect samples.drills_an_unmet_sound(entry.drills, story, tried)
+      expect plain_stories.drills_an_unmet_sound(entry.drills, story, tried)
     }
 
     tried += entry.tries.map(attempt => attempt.word)
