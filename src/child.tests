@@ -2,19 +2,21 @@ import random
 import ./old_tutor { OldTutor }
 import ./plain_child { Line }
 import ./plain_stories
-import ./samples
+import ./samples { SmallAllowance }
 
-type Allowance = Int where 0 <= it <= 5
 type DaysLater = Int where 1 <= it <= 20
 
-fn assess_text(text: Str, allowance: Size = 2, next_day: PlannedDay = 1000) -> Assessment {
-  stories = samples.stories()
+fn assess_on(stories: [Story], text: Str, allowance: Size, next_day: PlannedDay) -> Assessment {
   assess(stories, allowance, reading_record.parse(text, stories.size), next_day)
+}
+
+fn assess_text(text: Str, allowance: Size = 2, next_day: PlannedDay = 1000) -> Assessment {
+  assess_on(samples.stories(), text, allowance, next_day)
 }
 
 test "an assessment agrees with the plain version's" (
   seed: Int,
-  allowance: Allowance,
+  allowance: SmallAllowance,
   days_later: DaysLater,
 ) {
   set_time_limit(120s)
@@ -27,7 +29,7 @@ test "an assessment agrees with the plain version's" (
 // A record that's cut before its switch is previewed, so this covers adding the switch too.
 test "adding later days never locks a story, or changes the day that it opened" (
   seed: Int,
-  allowance: Allowance,
+  allowance: SmallAllowance,
 ) {
   set_time_limit(120s)
   lines = plain_child.made_up_record(samples.stories(), seed)
@@ -47,7 +49,7 @@ fn without_allow_lines(lines: [Line]) -> Text {
 test "a lone allow line on day 0 is the same as --allow" (
   seed: Int,
   replaced: Size,
-  low: Allowance,
+  low: SmallAllowance,
   high: reading_record.Allowance,
 ) {
   set_time_limit(120s)
@@ -59,8 +61,8 @@ test "a lone allow line on day 0 is the same as --allow" (
 
 test "changing the allowance changes neither what's mastered nor what's waiting" (
   seed: Int,
-  allowance: Allowance,
-  other_allowance: Allowance,
+  allowance: SmallAllowance,
+  other_allowance: SmallAllowance,
 ) {
   set_time_limit(120s)
   lines = plain_child.made_up_record(samples.stories(), seed)
@@ -155,7 +157,7 @@ test "a child who follows the advice has every waiting sound drilled within ten 
   words = Set.of(stories.flat_map(story => story.words.map(word => word.text))).keys().join(" ")
   var text = "0 switch\n1 wrong {words}\n", waits = Map<Sound, Int>()
   for day in 2..=22 {
-    assessment = assess(stories, 2, reading_record.parse(text, stories.size), day)
+    assessment = assess_on(stories, text, 2, day)
     drilled = assessment.next.drills.map(drill => drill.sound)
     for sound in assessment.waiting { waits.increment(sound) }
     waits.retain((sound, _) => not drilled.has(sound))
@@ -187,30 +189,28 @@ test "a child who can't read th, f, v, r or w opens Fish and Chips by following 
   stories = course.built_in()
   var text = "0 switch\n0 allow 5\n"
   for day in 1..=26 {
-    advised = assess(stories, 2, reading_record.parse(text, stories.size), day).next
+    advised = assess_on(stories, text, 2, day).next
     text.add(record_of(advised, stories, ["th", "f", "v", "r", "w"]))
   }
 
-  expect assess(stories, 2, reading_record.parse(text, stories.size), 27).stories[9].access
-    == :open(26)
+  expect assess_on(stories, text, 2, 27).stories[9].access == :open(26)
 }
-
-type SwitchDay = Int where 0 <= it <= 12
 
 test "whatever a child can't read, each sitting drills a sound that they've yet to meet" (
   seed: Int,
-  allowance: Allowance,
-  switch_day: SwitchDay,
+  allowance: SmallAllowance,
 ) {
   set_time_limit(120s)
   stories = samples.stories()
   var rng = random.new(seed), text = ""
   hard = OldTutor.listed_sounds().filter(_ => rng.chance(0.3))
-  for day in 1..=12 {
+  days = 12
+  switch_day = rng.below(days + 1)
+  for day in 1..=days {
     if day == switch_day + 1 { text.add("{switch_day} switch\n") }
     entries = reading_record.parse(text, stories.size)
     tried = entries.flat_map(entry => entry.tries.map(attempt => attempt.word))
-    assessment = assess(stories, allowance, entries, day)
+    assessment = assess_on(stories, text, allowance, day)
     if assessment.stories.find_where(status => status.access is :locked(_)) is some(position) {
       drilled = assessment.next.drills.map(drill => drill.sound)
       expect plain_stories.drills_an_unmet_sound(drilled, stories[position], tried)

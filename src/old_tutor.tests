@@ -2,7 +2,7 @@
 import random
 import ./plain_old_rules { PlainOldRules }
 import ./plain_stories
-import ./samples
+import ./samples { SmallAllowance }
 
 fn sounded_out(text: Str) -> Text {
   OldTutor.break_into_words(text).map(word => word.sounds.join("-")).join(" ")
@@ -123,11 +123,9 @@ test "reviews are daily until a streak of 5, then 2 days apart, 4 from 7, and 7 
   }
 }
 
-type Allowance = Int where 0 <= it <= 4
-
 test "the old tutor and its export agree with the plain old rules" (
   seed: Int,
-  allowance: Allowance,
+  allowance: SmallAllowance,
 ) {
   stories = samples.stories()
   var streaks = Streaks.start(stories.map(story => story.sounds.keys()), allowance)

@@ -105,14 +105,10 @@ test "a forgotten sound is found from what the misread words share" {
 
 test "a tie goes to the first sound" { expect Progress.new().likely_cause(word_of("chat")) == "ch" }
 
-type SwitchDay = Int where 0 <= it <= 4
-
-test "progress agrees with the plain new rules, with or without a handover" (
-  seed: Int,
-  switch_day: SwitchDay,
-) {
+test "progress agrees with the plain new rules, with or without a handover" (seed: Int) {
   stories = samples.stories()
   var progress = Progress.new(), plain = PlainNewRules {}, rng = random.new(seed)
+  switch_day = rng.below(5)
   if switch_day > 0 {
     var earlier = PlainOldRules {}
     for day in 1..=switch_day {

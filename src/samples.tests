@@ -1,4 +1,4 @@
-// A small course and made-up reading, for comparing the rules with their plain versions.
+// A small course, with allowances and made-up reading to suit it.
 import random
 import ./course { Story }
 import ./progress { Try }
@@ -7,6 +7,10 @@ import ./progress { Try }
 pub fn stories() -> List<Story> {
   course.parse("# 1\nPat sat. Tap!\n# 2\nDad did a zip.\n# 3\nIt is a tin.\n# 4\nThe big red hen.")
 }
+
+// The sample stories have 4, 5, 5 and 10 sounds. So these run from opening none of them at the
+// start to opening all but the last.
+pub type SmallAllowance = Int where 0 <= it <= 6
 
 // Some sittings are empty, some go well and some badly, and most repeat words.
 pub fn sitting(stories: [Story], edit rng: random.Rng) -> List<Try> {

@@ -1,23 +1,18 @@
 import ./child
 import ./plain_stories
 import ./plain_trial
-import ./samples
+import ./samples { SmallAllowance }
 
-type SwitchDay = Int where 0 <= it <= 25
-type Allowance = Int where 0 <= it <= 6
-
-fn short_course() -> List<Story> {
-  course.parse("# 1\nPat sat. Tap!\n# 2\nIt is a tin.\n# 3\nDad is mad.\n# 4\nThe big red hen.")
-}
+type DayCount = Int where 0 <= it <= 25
 
 test "whenever the switch comes, it changes nothing before it and locks nothing" (
   profile: Profile,
-  switch_day: SwitchDay,
-  allowance: Allowance,
+  switch_day: DayCount,
+  allowance: SmallAllowance,
   seed: Int,
 ) {
   set_time_limit(120s)
-  stories = short_course()
+  stories = samples.stories()
   before = run(stories, Plan { days: switch_day, switch_day, allowance, seed }, profile, :old_rules)
   after = run(stories, Plan { days: 30, switch_day, allowance, seed }, profile, :switched)
   expect after.sittings[..before.sittings.size] == before.sittings
@@ -44,8 +39,8 @@ fn expect_plain_diary(stories: [Story], plan: Plan, profile: Profile, track: Tra
 test "the diary agrees with a plain trial's" (
   profile: Profile,
   track: Track,
-  switch_day: SwitchDay,
-  allowance: Allowance,
+  switch_day: DayCount,
+  allowance: SmallAllowance,
   seed: Int,
 ) {
   set_time_limit(120s)
@@ -72,7 +67,7 @@ test "with no stories, nothing comes up for review" {
 test "a story with just the allowed number of unknown sounds isn't too early" {
   // Nobody knows any sound on day 0, and the first story has four.
   diary = run(
-    short_course(),
+    samples.stories(),
     Plan { days: 0, switch_day: 0, allowance: 4, seed: 1 },
     :ada,
     each(Track.all),
@@ -117,12 +112,10 @@ test "Dev's d is drilled, though it's blamed on most days" {
 }
 
 // A larger allowance opens more stories, and so more sounds compete for the reviews.
-type AnyAllowance = Int where 0 <= it <= 39
-
 test "a sound that's blamed for a first try is drilled within the next ten sittings" (
   profile: Profile,
-  switch_day: SwitchDay,
-  allowance: AnyAllowance,
+  switch_day: DayCount,
+  allowance: reading_record.Allowance,
   seed: Int,
 ) {
   set_time_limit(120s)
@@ -175,9 +168,9 @@ fn expect_record_to_replay(stories: [Story], plan: Plan, profile: Profile) {
 
 test "a learner's record gives their opening days, and the sitting that they'd have had next" (
   profile: Profile,
-  switch_day: SwitchDay,
-  days_after: SwitchDay,
-  allowance: Allowance,
+  switch_day: DayCount,
+  days_after: DayCount,
+  allowance: SmallAllowance,
   seed: Int,
 ) {
   set_time_limit(120s)
@@ -196,8 +189,8 @@ test "a learner's record does so on the built-in course" {
 test "on every track, each sitting drills a sound that the learner has yet to meet" (
   profile: Profile,
   track: Track,
-  switch_day: SwitchDay,
-  allowance: Allowance,
+  switch_day: DayCount,
+  allowance: SmallAllowance,
   seed: Int,
 ) {
   set_time_limit(120s)
