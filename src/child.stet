@@ -226,7 +226,7 @@ fn Child.assessment(self, next_day: PlannedDay) -> Assessment {
 fn Child.next_sitting(self, day: PlannedDay) -> NextSitting {
   NextSitting {
     day,
-    drills: @shelf.drills_with(@words_tried, @tutor.advice(day), day),
+    drills: @shelf.drills(@tutor.advice(day), day, spare: @words_tried),
     story: @shelf.story_to_read(),
   }
 }

@@ -4,7 +4,7 @@ import ./course { Story }
 import ./old_tutor { PlannedDay, Sound, Word }
 
 const reviews_per_sitting = 4
-const new_sounds_per_sitting = 2
+const story_sounds_per_sitting = 2
 const words_per_drill = 3
 
 // What a tutor says about a child at the start of a sitting. A sound is met once a word with it has
@@ -28,26 +28,16 @@ pub fn WordBank.add_word(edit self, word: Word) {
   for sound in Set.of(word.sounds) { @words_with.get_or_insert(sound, []).push(word) }
 }
 
-// Each sound that has no word here gets those of `spare`. This is for one sitting's plan, since
-// the spare words would stay when a later story brought the sound.
-pub fn WordBank.with_gaps_filled(self, spare: WordBank) -> WordBank {
-  var bank = copy self
-  for sound, words in spare.words_with {
-    if not bank.words_with.has(sound) { bank.words_with[sound] = words }
-  }
-
-  bank
-}
-
-// Reviews what's due, and then works toward the next story, which has to be in the bank.
+// Reviews what's due, and then works toward the next story, which has to be in the bank. A sound
+// takes its words from `spare` only if the bank has none with it.
 pub fn plan(
   bank: WordBank,
   advice: Advice,
   next_story: read Story?,
   day: PlannedDay,
+  spare: WordBank = WordBank.new(),
 ) -> List<Drill> {
-  // The four that are longest overdue come first, so a waiting sound is drilled within ten
-  // sittings.
+  // The four longest overdue come first, so a waiting sound is drilled within ten sittings.
   claim every at in 0..min(advice.due.size, 4) { result.get(at)?.sound == advice.due[at] }
 
   // If the story has sounds that the child has never met, one of them is drilled. Neither tutor
@@ -60,34 +50,35 @@ pub fn plan(
     }
   }
 
-  var sounds = copy advice.due.first_items(reviews_per_sitting)
-  if next_story is some(story) {
-    needed =
-      story.sounds.keys().filter(sound => not advice.mastered.has(sound) and not sounds.has(sound))
+  var sounds = pick_reviews(advice)
+  if next_story is some(story) { sounds += pick_story_sounds(story, advice, reviews: sounds) }
+  sounds.map(sound => {
+    words = bank.words_with.get(sound) else spare.words_with[sound]
+    Drill { sound, words: pick_words(words, advice.mastered, day) }
+  })
+}
 
-    // A met sound comes up for review anyway, but only these drills can bring in an unmet one.
-    unmet = needed.filter(sound => not advice.met.has(sound))
-    met = needed.filter(sound => advice.met.has(sound))
-    spec reviews = sounds
-    prove every sound in story.sounds {
-      if not advice.met.has(sound) and not advice.mastered.has(sound) {
-        reviews.has(sound) or unmet.has(sound)
-      }
-    }
+fn pick_reviews(advice: Advice) -> List<Sound> { advice.due.first_items(reviews_per_sitting) }
 
-    spec first_unmet = unmet.first()
-    sounds.extend((unmet + met).first_items(new_sounds_per_sitting))
-    prove if first_unmet is some(sound) {
-      sounds[reviews.size] == sound and story.sounds.has(sound) and not advice.met.has(sound)
+// Picks from the story's unmastered sounds that aren't being reviewed. The unmet ones come first,
+// since a met sound comes up for review anyway, but only these drills can bring in an unmet one.
+fn pick_story_sounds(story: Story, advice: Advice, reviews: [Sound]) -> List<Sound> {
+  claim every sound in story.sounds {
+    if not advice.met.has(sound) and not advice.mastered.has(sound) and not reviews.has(sound) {
+      result.first() is some(first) and story.sounds.has(first) and not advice.met.has(first)
     }
   }
 
-  sounds.map(sound => Drill { sound, words: easiest(bank.words_with[sound], advice.mastered, day) })
+  needed =
+    story.sounds.keys().filter(sound => not advice.mastered.has(sound) and not reviews.has(sound))
+  unmet = needed.filter(sound => not advice.met.has(sound))
+  met = needed.filter(sound => advice.met.has(sound))
+  (unmet + met).first_items(story_sounds_per_sitting)
 }
 
 // Finds the words with the fewest unmastered sounds, and all that tie with them. These take turns
 // from day to day.
-fn easiest(words: [Word], mastered: Set<Sound>, day: PlannedDay) -> List<Word> {
+fn pick_words(words: [Word], mastered: Set<Sound>, day: PlannedDay) -> List<Word> {
   count = min(words_per_drill, words.size)
   cutoff = words.map(word => difficulty(word, mastered)).sorted()[count - 1]
   easy = words.filter(word => difficulty(word, mastered) <= cutoff)

@@ -69,13 +69,15 @@ pub spec fn Shelf.drills_an_unmet_sound(self, drilled: [Sound], progress: Progre
     or drilled.any(sound => story.sounds.has(sound) and not progress.has_met(sound))
 }
 
-pub fn Shelf.drills(self, advice: Advice, day: PlannedDay) -> List<Drill> {
-  lesson.plan(@bank, advice, @stories.get(@first_locked), day)
-}
-
-// A real child may be due to review a sound that they've only met outside these stories.
-pub fn Shelf.drills_with(self, spare: WordBank, advice: Advice, day: PlannedDay) -> List<Drill> {
-  lesson.plan(@bank.with_gaps_filled(spare), advice, @stories.get(@first_locked), day)
+// A real child may be due to review a sound that they've only met outside these stories, and
+// `spare` has the words for that.
+pub fn Shelf.drills(
+  self,
+  advice: Advice,
+  day: PlannedDay,
+  spare: WordBank = WordBank.new(),
+) -> List<Drill> {
+  lesson.plan(@bank, advice, @stories.get(@first_locked), day, spare)
 }
 
 // The open story that has waited longest.
