@@ -70,7 +70,8 @@ spec fn has_every_word(stories: [Story], lines: [Str], end: Int) -> Bool {
   }
 }
 
-// Each story is a line such as "# Pat Sat", followed by its text.
+// Each story is a line such as "# Pat Sat", followed by its text. A title may be indented with any
+// Unicode space, as in pasted text, though a record's comment may not.
 pub fn parse(text: Str) -> List<Story> {
   // No word is left out, so no sound goes uncounted when its story is offered.
   claim if succeeds {
@@ -78,8 +79,9 @@ pub fn parse(text: Str) -> List<Story> {
     has_every_word(result, given, given.size)
   }
 
-  var stories = List<Story>()
+  // `split` drops a byte order mark too. So a file of stories may start with two, unlike a record.
   lines = line_breaks.split(text.trim_prefix("\u{feff}"))
+  var stories = List<Story>()
   for index, line in lines {
     invariant has_every_word(stories, lines, index)
 

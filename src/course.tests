@@ -25,6 +25,12 @@ test "a title may be indented with any kind of space" {
   expect stories.map(story => story.title) == ["One", "Two"]
 }
 
+test "a file may start with two byte order marks, but no more" {
+  text = "\u{feff}\u{feff}# One\nPat sat."
+  expect parse(text)[0].title == "One"
+  expect parse("\u{feff}{text}") fails Problem.no_title(1)
+}
+
 test "a title that has run into the line before it is refused" {
   expect parse("# One\nPat sat.{each("", " ", "\t")}# Two\nShip.") fails Problem.misplaced_title(2)
 }

@@ -81,7 +81,7 @@ pub fn parse(text: Str, story_count: Int) -> List<Entry> {
   listed = OldTutor.listed_sounds()
   var entries: List<Entry> = [Entry { day: 0 }], has_switched = false
   for index, line in line_breaks.split(text) {
-    if line.is_blank() or line.trim_start().starts_with("#") { continue }
+    if line.is_blank() or is_comment(line) { continue }
 
     line_number = index + 1
     (day, event) = parse_line(line, listed, story_count) catch problem {
@@ -102,6 +102,10 @@ pub fn parse(text: Str, story_count: Int) -> List<Entry> {
 }
 
 pub fn last_day(entries: [Entry]) -> Day { entries.last()?.day else 0 }
+
+// Only spaces and tabs may indent a comment, though any Unicode space may indent a story's title.
+// After another kind of space, `parse_line` refuses the #, so the comment never counts as reading.
+fn is_comment(line: Str) -> Bool { line.trim_start().starts_with("#") }
 
 fn parse_line(line: Str, listed: [Sound], story_count: Int) -> (Day, Event) {
   // The old tutor would drop these as punctuation, and the remark would count as reading.

@@ -87,6 +87,7 @@ test problem_in {
   "2000001 switch"                => :bad_day
   "99999999999999999999 switch"   => :bad_day
   "1\u{a0}switch"                 => :bad_day
+  "\u{feff}\u{feff}1 switch"      => :bad_day
   "1"                             => :unknown_kind
   "1 Right pat"                   => :unknown_kind
   "1 read pat"                    => :unknown_kind
@@ -99,6 +100,7 @@ test problem_in {
   "1 right pat\r2 right sat"      => none
   "1 right pat # well done"       => :late_comment
   "1 right pat#"                  => :late_comment
+  "\u{a0}# Monday"                => :late_comment
   "1 switch #"                    => :late_comment
   "1 right pat # (slowly)"        => :late_comment
   "1 drill s [twice]"             => :bracket
