@@ -203,6 +203,11 @@ pub fn Progress.likely_cause(self, word: Word) -> Sound {
   word.sounds.min_by(sound => @confidence(sound)) else panic("a word has a sound")
 }
 
+// What the claims mean by a repeat. It's apart from `is_repeat`, so that they check that too.
+spec fn Progress.has_tried(self, word: Str, day: Int) -> Bool {
+  day == @today and @words_today.has(word)
+}
+
 pub fn Progress.is_repeat(self, word: Word, day: Day) -> Bool {
   day == @today and @words_today.has(word.text)
 }
@@ -211,23 +216,34 @@ pub fn Progress.is_repeat(self, word: Word, day: Day) -> Bool {
 pub fn Progress.hear(edit self, word: Word, is_right: Bool, day: Day) {
   require day >= @today
 
-  // The repeats are exactly the words that have been tried in this sitting.
-  claim @today == day and @words_today.has(word.text)
-  claim if day == old @today {
-    every earlier in old @words_today { @words_today.has(earlier) }
+  spec is_first_try = not (old self).has_tried(word.text, day)
+
+  // The repeats are exactly the words that have been tried in this sitting, and change nothing.
+  claim @today == day and every text: Text {
+    @has_tried(text, day) == (text == word.text or (old self).has_tried(text, day))
   }
 
-  claim every tried in @words_today {
-    tried == word.text or (day == old @today and (old @words_today).has(tried))
-  }
-
-  claim if day == old @today and (old @words_today).has(word.text) { identical(self, old self) }
+  claim if not is_first_try { identical(self, old self) }
 
   // A first try meets just the word's sounds, whether it's right or wrong.
-  claim if not (old self).is_repeat(word, day) {
+  claim if is_first_try {
     every sound: Sound {
       @has_met(sound) == ((old self).has_met(sound) or word.sounds.has(sound))
     }
+  }
+
+  // Only a right first try helps a sound, and a sitting is counted once however many there are.
+  claim every sound: Sound {
+    if is_first_try and is_right and word.sounds.has(sound) {
+      counts_sitting_once(old self, self, sound, day)
+    } else {
+      gains_nothing(old self, self, sound, day)
+    }
+  }
+
+  // No mistake on a first try is overlooked.
+  claim if is_first_try and not is_right {
+    is_blamed(old self, self, (old self).likely_cause(word), day)
   }
 
   // Mastery is gained only by reading the sound correctly, and only after earlier reading.
@@ -244,25 +260,11 @@ pub fn Progress.hear(edit self, word: Word, is_right: Bool, day: Day) {
     }
   }
 
-  // No mistake on a first try is overlooked.
-  claim if not is_right and not (old self).is_repeat(word, day) {
-    is_blamed(old self, self, (old self).likely_cause(word), day)
-  }
-
-  // Only a right first try helps a sound, and a sitting is counted once however many there are.
+  // No review is dropped, backdated or put off for more than 16 days, and a waiting sound keeps
+  // its place.
   claim every sound: Sound {
-    if is_right and word.sounds.has(sound) and not (old self).is_repeat(word, day) {
-      counts_sitting_once(old self, self, sound, day)
-    } else {
-      gains_nothing(old self, self, sound, day)
-    }
+    schedules_ahead(old self, self, sound, day) and keeps_place(old self, self, sound)
   }
-
-  // No review is dropped, backdated or put off for more than 16 days.
-  claim every sound: Sound { schedules_ahead(old self, self, sound, day) }
-
-  // No reading, right or wrong, costs a waiting sound its place.
-  claim every sound: Sound { keeps_place(old self, self, sound) }
 
   if @is_repeat(word, day) { return }
   if day > @today { @words_today.clear() }

@@ -41,7 +41,7 @@ pub fn one_word_is_not_enough(
   for attempt in tries {
     invariant if not (old progress).is_nearly_mastered(sound) {
       not progress.is_mastered(sound)
-        and (not progress.is_nearly_mastered(sound) or progress.is_repeat(word, day))
+        and (not progress.is_nearly_mastered(sound) or progress.has_tried(word.text, day))
     }
 
     progress.hear(attempt.word, attempt.is_right, day)
