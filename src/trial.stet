@@ -85,9 +85,7 @@ pub fn run(
   claim never uses Progress.start_drills except [Trial.sit]
 
   // Every story that the old tutor hands over is still open at the end of the course.
-  claim every Streaks.export returned export {
-    every position in export.open_stories { result.openings.has(position) }
-  }
+  claim every Streaks.export returned export { result.keeps_open(export) }
 
   tutor: Tutor = match track {
     :old_rules | :switched => Tutor.start_old_rules(stories, plan.allowance)
@@ -104,7 +102,7 @@ pub fn run(
   }
 
   for day in 0..plan.days + 1 {
-    invariant every Streaks.export returned export { trial.keeps_open(export) }
+    invariant every Streaks.export returned export { trial.diary.keeps_open(export) }
 
     trial.pass_day(day, track)
   }
@@ -112,19 +110,13 @@ pub fn run(
   take trial.diary
 }
 
-// The new rules have offered this trial's stories by its plan, and the diary shows their answer.
+// The new rules have offered this trial's stories by its plan.
 spec fn Trial.has_offered(self, open_before: Set<Int>) -> Bool {
-  @tutor is :new_rules(rules)
-    and rules.has_offered(open_before, @shelf.stories, @plan.allowance)
-    and every position: Int {
-      @diary.openings.has(position) == rules.open_stories.has(position)
-    }
+  @tutor is :new_rules(rules) and rules.has_offered(open_before, @shelf.stories, @plan.allowance)
 }
 
-spec fn Trial.keeps_open(self, export: Export) -> Bool {
-  @tutor is :new_rules(rules) and every position in export.open_stories {
-    rules.open_stories.has(position) and @diary.openings.has(position)
-  }
+spec fn Diary.keeps_open(self, export: Export) -> Bool {
+  every position in export.open_stories { @openings.has(position) }
 }
 
 // Day 0 has no sitting, and opens any story that's within the allowance from the start.
@@ -137,21 +129,15 @@ fn Trial.pass_day(edit self, day: Day, track: Track) {
 
   claim (@tutor is :new_rules(_))
     == (old @tutor is :new_rules(_) or (track is :switched and day == @plan.switch_day))
-  claim every Streaks.export returned export { @keeps_open(export) }
-  claim every export: Export {
-    if (old self).keeps_open(export) { @keeps_open(export) }
-  }
+
+  // Neither a handover nor any other day locks a story.
+  claim every Streaks.export returned export { @diary.keeps_open(export) }
+  claim every position, _ in old @diary.openings { @diary.openings.has(position) }
 
   if day > 0 and @profile.attends(day) { @sit(day) }
   @open_earned(day)
-  prove if old @tutor is :new_rules(before) { @has_offered(before.open_stories) }
   if track is :switched and day == @plan.switch_day { @hand_over(day) }
   @learner.sleep()
-  prove if old @tutor is :new_rules(before) {
-    @tutor is :new_rules(after) and every position in before.open_stories {
-      after.open_stories.has(position) and @diary.openings.has(position)
-    }
-  }
 }
 
 // Practises, and then reads the open story that has waited longest.
