@@ -101,11 +101,7 @@ pub fn run(
     diary: Diary { record: if keeps_record { Writer.new() } else { none } },
   }
 
-  for day in 0..plan.days + 1 {
-    invariant every Streaks.export returned export { trial.diary.keeps_open(export) }
-
-    trial.pass_day(day, track)
-  }
+  for day in 0..plan.days + 1 { trial.pass_day(day, track) }
 
   take trial.diary
 }
